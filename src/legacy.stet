@@ -1,0 +1,15 @@
+// The old C module, as Stet sees it. legacy.c answers the port by calling the code in legacy/.
+//
+// A junction is known by its position in the network's list of junctions. The C code doesn't check
+// positions, so each operation requires that they're in range.
+
+// A line's flow is positive when it runs from `from` to `to`.
+pub data Line { from: Size, to: Size, reactance: F64 } where from != to
+
+pub data OutOfMemory {}
+
+pub port Legacy {
+  // Returns the junctions that aren't references, by how many others they connect to at the start.
+  order_by_connections(is_reference: [Bool], lines: [Line]) readonly -> List<Size> fails OutOfMemory
+    require lines.all(line => line.from < is_reference.size and line.to < is_reference.size)
+}
