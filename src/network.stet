@@ -1,0 +1,48 @@
+// A power network: its junctions, the lines between them, and each island's reference.
+import ./islands
+import ./legacy { Line }
+
+// `power` is what the junction puts into the network, in MW, so a load's is negative.
+pub data Junction { name: Text, power: F64, is_marked_reference: Bool = false }
+
+pub type Network {
+  pub readonly junctions: List<Junction>,
+  pub readonly lines: List<Line>,
+  pub readonly is_reference: List<Bool>,
+  references: ProofOnly<List<Size>>,  // Each junction's.
+}
+  where is_reference.size == junctions.size,
+    lines.all(line => line.from < junctions.size and line.to < junctions.size)
+  // Every island has exactly one reference.
+  claim islands.picks_one_per_island(@references, @lines)
+  claim @references.size == @is_reference.size and every junction, reference in @references {
+    @is_reference[junction] == (reference == junction)
+  }
+
+pub fn Network.new(take junctions: List<Junction>, take lines: List<Line>) -> Network {
+  require lines.all(line => line.from < junctions.size and line.to < junctions.size)
+
+  references = islands.references(junctions.map(junction => junction.is_marked_reference), lines)
+  is_reference = List.filled_by(junctions.size, junction => references[junction] == junction)
+  Network { junctions, lines, is_reference, references: proof_only(references) }
+}
+
+pub fn Network.island_count(self) -> Size { @is_reference.count(is_reference => is_reference) }
+
+// Returns the junctions that each junction's equation has terms for. A reference has no equation
+// and is in none, and parallel lines share a term.
+pub fn Network.connections(self) -> List<Set<Size>> {
+  claim result.size == @junctions.size
+  claim every others in result {
+    every other in others { other < result.size }
+  }
+
+  var connections = List.filled(@junctions.size, Set<Size>())
+  for line in @lines {
+    if @is_reference[line.from] or @is_reference[line.to] { continue }
+    connections[line.from].add(line.to)
+    connections[line.to].add(line.from)
+  }
+
+  connections
+}
