@@ -1,0 +1,46 @@
+import ./samples { random_network }
+
+test "a file can have comments, blank lines, CR LF, and a line before its junctions" {
+  network = parse(
+    "\u{feff}# Two yards\r\nline yard#1 Süd -2.5e-1 # a capacitor\r\n\r\n"
+      + "  junction\tyard#1 -40\r\njunction Süd 0 reference"
+  )
+
+  expect network.junctions.map(junction => (junction.name, junction.power))
+    == [("yard#1", -40.0), ("Süd", 0.0)]
+  expect network.lines == [Line { from: 0, to: 1, reactance: -0.25 }]
+  expect network.is_reference == [false, true]
+}
+
+test "a network reads back as it was written" (seed: u32) {
+  network = random_network(seed)
+  var text = ""
+  for junction in network.junctions { text.add("junction {junction.name} {junction.power}\n") }
+  for line in network.lines { text.add("line j{line.from} j{line.to} {line.reactance}\n") }
+
+  parsed = parse(text)
+  expect parsed.junctions == network.junctions and parsed.lines == network.lines
+}
+
+fn problem_with(statement: Str) -> Problem? {
+  _ = parse("junction a 0 reference\njunction b 1\n{statement}\nline a b 1\n") catch e {
+    expect e.line_number == 3
+    return e.problem
+  }
+
+  none
+}
+
+expect problem_with("junction c 1 reference") == none
+expect problem_with("bus c 1") == :not_a_statement
+expect problem_with("junction c") == :not_a_statement
+expect problem_with("junction c 1 slack") == :not_a_statement
+expect problem_with("line a b 1 2") == :not_a_statement
+expect problem_with("junction c nan") == :not_a_number("nan")
+expect problem_with("line a b 1e999") == :not_a_number("1e999")
+expect problem_with("line a b -0.0") == :zero_reactance
+expect problem_with("junction b 2") == :repeated_junction("b")
+expect problem_with("line c a 1") == :unknown_junction("c")
+expect problem_with("line a B 1") == :unknown_junction("B")
+expect problem_with("line b b 1") == :line_to_itself("b")
+expect problem_with("junction c 1 reference\nline c b 1") == :second_reference("c", "a")
