@@ -29,12 +29,34 @@ pub fn Network.new(take junctions: List<Junction>, take lines: List<Line>) -> Ne
 
 pub fn Network.island_count(self) -> Size { @is_reference.count(is_reference => is_reference) }
 
+// Whether each connection joins two different junctions, and is listed at both.
+pub spec fn is_symmetric(connections: [Set<Size>]) -> Bool {
+  every junction, others in connections {
+    every other in others {
+      other < connections.size and other != junction and connections[other].has(junction)
+    }
+  }
+}
+
+pub spec fn any_joins(lines: [Line], a: Int, b: Int) -> Bool {
+  any line in lines {
+    (line.from == a and line.to == b) or (line.from == b and line.to == a)
+  }
+}
+
 // Returns the junctions that each junction's equation has terms for. A reference has no equation
 // and is in none, and parallel lines share a term.
 pub fn Network.connections(self) -> List<Set<Size>> {
   claim result.size == @junctions.size
-  claim every others in result {
-    every other in others { other < result.size }
+  claim is_symmetric(result)
+  claim every junction, others in result {
+    if @is_reference[junction] { others.is_empty() }
+  }
+
+  claim every a, others in result {
+    every b in 0..result.size {
+      others.has(b) == (not @is_reference[a] and not @is_reference[b] and any_joins(@lines, a, b))
+    }
   }
 
   var connections = List.filled(@junctions.size, Set<Size>())
