@@ -1,0 +1,62 @@
+import ./model { Model }
+import ./samples { network_of, random_network }
+
+// Kirchhoff's two laws leave only one answer, so together they check the solver completely.
+test "in either order, the flows balance at each junction and around each loop" (seed: u32) {
+  network = random_network(seed)
+  for trial in [Trial.of_old_order(network), Trial.of_new_order(network)] {
+    flows = trial.solution.flows
+    var surplus = network.junctions.map(junction => junction.power)
+    for i, line in network.lines {
+      surplus[line.from] -= flows[i]
+      surplus[line.to] += flows[i]
+    }
+
+    for junction in trial.order { expect surplus[junction].is_near(0.0, 1e-9) }
+
+    // Spread the angles out from the references. Every route has to give the same one.
+    var angles: List<F64?> =
+      network.is_reference.map(is_reference => if is_reference { some(0.0) } else { none })
+    while angles.any(angle => angle is none) {
+      for i, line in network.lines {
+        drop = flows[i] * line.reactance
+        if angles[line.from] is some(angle) and angles[line.to] is none {
+          angles[line.to] = angle - drop
+        }
+
+        if angles[line.to] is some(angle) and angles[line.from] is none {
+          angles[line.from] = angle + drop
+        }
+      }
+    }
+
+    for i, line in network.lines {
+      expect (try angles[line.from]).is_near(
+        (try angles[line.to]) + flows[i] * line.reactance,
+        1e-9,
+      )
+    }
+  }
+}
+
+test "the old order goes by the connections at the start" (seed: u32) {
+  network = random_network(seed)
+  model = Model(network)
+  expect Trial.of_old_order(network).order
+    == model.left().sorted_by(junction => model.neighbors(junction).size)
+}
+
+fn chain() -> Network { network_of(3, [(0, 1), (1, 2)]) }
+
+// `answer_next` stands in for a bug in the C module.
+test "a wrong order from the C module is refused before it's used" {
+  order: List<Size> = each([1], [1, 2, 1], [0, 1, 2], [1, 3])
+  Legacy.order_by_connections.answer_next(order)
+  expect Trial.of_old_order(chain()) fails Mismatch.bad_order
+  expect Legacy.solve never called
+}
+
+test "a count that differs from the prediction is refused" {
+  Legacy.solve.answer_next(Solution { extra_terms: 1, operations: 6, flows: [4.0, 1.5] })
+  expect Trial.of_new_order(chain()) fails Mismatch.terms(0, 1)
+}
