@@ -23,3 +23,21 @@ pub fn random_network(seed: u32) -> Network {
 
   network_of(junction_count, ends)
 }
+
+// Minimum degree is only a rule of thumb. Here it adds 3 terms, and the old order adds 2.
+pub fn network_that_suits_the_old_order() -> Network {
+  network_of(8, [
+    (0, 1),
+    (1, 4),
+    (1, 5),
+    (1, 6),
+    (1, 7),
+    (2, 3),
+    (2, 4),
+    (2, 5),
+    (2, 7),
+    (4, 6),
+    (5, 6),
+    (6, 7),
+  ])
+}

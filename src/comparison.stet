@@ -1,0 +1,74 @@
+// Solves a network in both orders, and decides which one to use.
+import ./legacy { Solution, Unsolved }
+import ./network { Network }
+import ./order { is_order }
+import ./trial { Trial }
+
+// How far a line's two flows may be apart, in MW.
+pub type Tolerance = F64 where it >= 0.0, "can't be negative"
+
+pub type Verdict = adopted | adds_more_terms | flows_differ
+
+pub type Challenge = solved(Trial, Verdict) | unsolved(Unsolved)
+
+pub type Comparison {
+  pub readonly tolerance: Tolerance,
+  pub readonly old_trial: Trial,
+  pub readonly challenge: Challenge,  // How the new order did.
+}
+  claim if @challenge is :solved(new_trial, verdict) {
+    (verdict == :adopted) == is_no_worse(new_trial.solution, @old_trial.solution, @tolerance)
+  }
+
+pub spec fn is_no_worse(candidate: Solution, standard: Solution, tolerance: F64) -> Bool {
+  candidate.extra_terms <= standard.extra_terms
+    and candidate.flows.size == standard.flows.size
+    and every line, flow in candidate.flows { (flow - standard.flows[line]).abs() <= tolerance }
+}
+
+fn judge(by_old: Solution, by_new: Solution, tolerance: Tolerance) -> Verdict {
+  require by_old.flows.size == by_new.flows.size
+  claim (result == :adopted) == is_no_worse(by_new, by_old, tolerance)
+
+  // This comes first, since it casts doubt on the old order's flows too.
+  for line, flow in by_new.flows {
+    if not flow.is_near(by_old.flows[line], tolerance) { return :flows_differ }
+  }
+
+  if by_new.extra_terms > by_old.extra_terms { :adds_more_terms } else { :adopted }
+}
+
+// Fails with Unsolved if the old order can't solve the network, which leaves nothing to compare
+// with.
+pub fn Comparison.new(network: Network, tolerance: Tolerance) -> Comparison {
+  claim if succeeds {
+    identical(result.tolerance, tolerance) and result.old_trial.is_of(network)
+  }
+
+  claim if succeeds and result.challenge is :solved(new_trial, _) { new_trial.is_of(network) }
+  claim if succeeds { is_order(result.chosen().order, network.is_reference) }
+
+  old_trial = Trial.of_old_order(network)
+  new_trial = Trial.of_new_order(network) catch Unsolved(reason) {
+    return Comparison { tolerance, old_trial, challenge: :unsolved(reason) }
+  }
+
+  verdict = judge(old_trial.solution, new_trial.solution, tolerance)
+  Comparison { tolerance, old_trial, challenge: :solved(new_trial, verdict) }
+}
+
+pub fn Comparison.is_adopted(self) -> Bool { @challenge is :solved(_, :adopted) }
+
+// The trial of the order to use from now on.
+pub fn Comparison.chosen(self) -> read Trial {
+  // Whatever happened, the analysts are never left worse off than they were.
+  claim identical(result, @old_trial)
+    or is_no_worse(result.solution, @old_trial.solution, @tolerance)
+  claim if @challenge is :solved(new_trial, :adopted) {
+    identical(result, new_trial)
+  } else {
+    identical(result, @old_trial)
+  }
+
+  if @challenge is :solved(new_trial, :adopted) { new_trial } else { @old_trial }
+}
