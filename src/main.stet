@@ -1,1 +1,75 @@
-fn main() {}
+// grid-order [--tolerance MW] NETWORK
+//
+// Solves a network in the old C module's order and in a minimum degree order, and says which to
+// use.
+import cli
+import io
+import system
+import ./comparison { Comparison, Tolerance }
+import ./legacy
+import ./network { Network }
+import ./network_file
+import ./report
+import ./trial
+
+// Compares a minimum degree order for a network's equations with the old module's order.
+// Exits with 0 if the new order is adopted, and 1 if the old one is kept.
+data Options {
+  network: cli.File,
+  tolerance: Tolerance = 1e-6,  // how far a line's two flows may be apart
+}
+
+Options is cli.Cli { network as "NETWORK", tolerance as "--tolerance MW" }
+
+type Failure = bad_input(Text) | unfinished(Text)
+
+fn read_network(file: cli.File) -> Network {
+  text = io.read_text(file.path()) catch e { fail Failure.bad_input("{e.unquoted()}") }
+  network = network_file.parse(text) catch e {
+    fail Failure.bad_input("{file}:{e.line_number}: {e.problem.message()}")
+  }
+
+  // An empty file is more likely a failed export than a network.
+  if network.junctions.is_empty() { fail Failure.bad_input("{file}: it has no junctions") }
+  network
+}
+
+fn compare(network: Network, tolerance: Tolerance) -> Comparison {
+  Comparison(network, tolerance) catch e {
+    fail Failure.unfinished(match e {
+      legacy.Unsolved(reason) => "the old order fails, so there's nothing to compare with: {report.why_unsolved(network, reason)}"
+      legacy.OutOfMemory(_) => "the C module ran out of memory"
+      trial.Mismatch(:bad_order) =>
+        "bug: the C module and the command disagree on what an order holds"
+      trial.Mismatch(:terms(predicted, counted)) =>
+        "bug: {predicted} extra terms were predicted, but the solver counted {counted}"
+    })
+  }
+}
+
+// Returns whether the new order was adopted.
+fn run(options: Options) -> Bool {
+  network = read_network(options.network)
+  comparison = compare(network, options.tolerance)
+  io.with_stdout(add => add(report.summary(network, comparison))) catch e {
+    fail Failure.unfinished("the report is incomplete: {e}")
+  }
+
+  comparison.is_adopted()
+}
+
+fn report_error(exit_code: u8, message: Str) -> u8 {
+  io.report(exit_code, "grid-order: {system.unquoted_line(message)}")
+}
+
+fn main() -> u8 {
+  options = cli.read<Options>("grid-order") catch e { return cli.report(e) }
+  is_adopted = run(options) catch failure {
+    return match failure {
+      :bad_input(message) => report_error(2, message)
+      :unfinished(message) => report_error(3, message)
+    }
+  }
+
+  if is_adopted { 0 } else { 1 }
+}

@@ -1,4 +1,4 @@
-import ./samples { random_network }
+import ./samples { file_of, random_network }
 
 test "a file can have comments, blank lines, CR LF, and a line before its junctions" {
   network = parse(
@@ -14,11 +14,7 @@ test "a file can have comments, blank lines, CR LF, and a line before its juncti
 
 test "a network reads back as it was written" (seed: u32) {
   network = random_network(seed)
-  var text = ""
-  for junction in network.junctions { text.add("junction {junction.name} {junction.power}\n") }
-  for line in network.lines { text.add("line j{line.from} j{line.to} {line.reactance}\n") }
-
-  parsed = parse(text)
+  parsed = parse(file_of(network))
   expect parsed.junctions == network.junctions and parsed.lines == network.lines
 }
 

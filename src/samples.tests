@@ -41,3 +41,10 @@ pub fn network_that_suits_the_old_order() -> Network {
     (6, 7),
   ])
 }
+
+pub fn file_of(network: Network) -> Text {
+  var text = ""
+  for junction in network.junctions { text.add("junction {junction.name} {junction.power}\n") }
+  for line in network.lines { text.add("line j{line.from} j{line.to} {line.reactance}\n") }
+  text
+}

@@ -1,0 +1,130 @@
+// These tests run the real main, and the real C module, on a simulated machine.
+import server/scenarios { CommandResult, run_command }
+import ./samples { file_of, network_that_suits_the_old_order }
+
+const valley: [u8] = embed "../examples/valley.txt"
+
+// The middle of the chain comes first, so the old order takes it too early.
+const chain = """
+  junction hub 0
+  junction b -2
+  junction a -4
+  junction c -8
+  junction west -1
+  junction east -16
+  line hub b 0.5
+  line west a 1
+  line a b 1
+  line b c 1
+  line c east 1
+  """
+
+fn with_network(text: Str, scene: fn()) {
+  scenarios.run(main, autostart: false, files: [("net", text)], scene)
+}
+
+fn refusal(exit_code: u8, message: Str) -> CommandResult {
+  CommandResult { exit_code, stderr: "grid-order: {message}\n" }
+}
+
+test "the report has both orders' terms and operations, and the verdict" with scenarios {
+  expected = """
+    6 junctions, 5 lines, 1 island
+
+                           Old order  New order
+    Extra terms predicted          1          0
+    Extra terms counted            1          0
+    Operations                    26         21
+
+    Largest difference in a flow: 7.11e-15 MW, from b to c
+    Tolerance: 0.000001 MW
+    The new order is adopted.
+
+    """
+
+  with_network(chain, () => {
+    expect run_command("net") == CommandResult { stdout: expected }
+  })
+}
+
+test "the tolerance decides whether rounding counts as a difference" with scenarios {
+  with_network(valley.utf8_lossy(), () => {
+    usual = run_command("net")
+    expect usual.exit_code == 0 and usual.stdout.starts_with("13 junctions, 14 lines, 2 islands\n")
+    expect usual.stdout.contains(
+      "Largest difference in a flow: 8.53e-14 MW, from Market to Works\n"
+    )
+
+    expect run_command("net --tolerance 9e-14").exit_code == 0
+    strict = run_command("net --tolerance 8e-14")
+    expect strict.exit_code == 1
+    expect strict.stdout.ends_with("kept, because the flows differ by more than the tolerance.\n")
+  })
+}
+
+test "it exits with 1 if the new order adds more terms" with scenarios {
+  with_network(file_of(network_that_suits_the_old_order()), () => {
+    result = run_command("net")
+    expect result.exit_code == 1 and result.stdout.contains("counted            2          3\n")
+    expect result.stdout.ends_with("The old order is kept, because the new one adds more terms.\n")
+  })
+}
+
+test "if only the new order fails, the report has just the old one" with scenarios {
+  expected = """
+    6 junctions, 6 lines, 1 island
+
+                           Old order
+    Extra terms predicted          1
+    Extra terms counted            1
+    Operations                    26
+
+    The old order is kept, because the new one fails: it meets a zero pivot at junction a.
+
+    """
+
+  with_network("{chain}\nline hub a -1", () => {
+    expect run_command("net") == CommandResult { exit_code: 1, stdout: expected }
+  })
+}
+
+test "it exits with 3 if the old order fails" with scenarios {
+  (lines, reason) = each(
+    ("line a b 1\nline a b -1", "it meets a zero pivot at junction b"),
+    ("line a b 1e-320", "its numbers grow too large to hold"),
+  )
+
+  with_network("junction a 0\njunction b 1\n{lines}", () => {
+    expect run_command("net")
+      == refusal(3, "the old order fails, so there's nothing to compare with: {reason}")
+  })
+}
+
+test "it exits with 2 for a bad file or option" with scenarios {
+  with_network("junction a 0\nline a b 1", () => {
+    expect run_command("net") == refusal(2, "net:2: there's no junction named b")
+    expect run_command("absent") == refusal(2, "absent: no such file or folder")
+    expect run_command("net --tolerance -1")
+      == refusal(2, "--tolerance: can't be negative (see --help)")
+  })
+}
+
+test "a file with no junctions is refused" with scenarios {
+  with_network("# Nothing yet", () => {
+    expect run_command("net") == refusal(2, "net: it has no junctions")
+  })
+}
+
+test "a name can't send control characters to the terminal" with scenarios {
+  with_network(valley.utf8_lossy().replace("Market", "\x1b[2JMarket"), () => {
+    report = run_command("net").stdout
+    expect report.contains("Market") and not report.has(0x1b)
+  })
+}
+
+test "if no flow differs, no line is named" with scenarios {
+  with_network(each("junction a 0", "junction a 0\njunction b 1\nline a b 1"), () => {
+    expect run_command("net --tolerance 0").stdout
+      .ends_with("Largest difference in a flow: none\nTolerance: 0 MW\nThe new order is adopted.\n")
+  })
+}
