@@ -1,4 +1,4 @@
-// grid-order [--tolerance MW] NETWORK
+// grid-order [--tolerance MW] [--flows] NETWORK
 //
 // Solves a network in the old C module's order and in a minimum degree order, and says which to
 // use.
@@ -17,6 +17,7 @@ import ./trial
 data Options {
   network: cli.File,
   tolerance: Tolerance = 1e-6,  // how far a line's two flows may be apart
+  flows: Bool,                  // list every line's flow in both orders
 }
 
 Options is cli.Cli { network as "NETWORK", tolerance as "--tolerance MW" }
@@ -51,7 +52,10 @@ fn compare(network: Network, tolerance: Tolerance) -> Comparison {
 fn run(options: Options) -> Bool {
   network = read_network(options.network)
   comparison = compare(network, options.tolerance)
-  io.with_stdout(add => add(report.summary(network, comparison))) catch e {
+  io.with_stdout(add => {
+    if options.flows { add("{report.flows(network, comparison)}\n") }
+    add(report.summary(network, comparison))
+  }) catch e {
     fail Failure.unfinished("the report is incomplete: {e}")
   }
 

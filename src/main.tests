@@ -128,3 +128,24 @@ test "if no flow differs, no line is named" with scenarios {
       .ends_with("Largest difference in a flow: none\nTolerance: 0 MW\nThe new order is adopted.\n")
   })
 }
+
+test "--flows lists each line before the summary" with scenarios {
+  expected = """
+    From  To    Old order  New order  Difference
+    hub   b     31.000000  31.000000    3.55e-15
+    west  a     -1.000000  -1.000000           0
+    a     b     -5.000000  -5.000000    1.78e-15
+    b     c     24.000000  24.000000    7.11e-15
+    c     east  16.000000  16.000000           0
+    """
+
+  with_network(chain, () => {
+    expect run_command("net --flows").stdout == "{expected}\n\n{run_command("net").stdout}"
+  })
+}
+
+test "--flows has just the old order's if the new one fails" with scenarios {
+  with_network("{chain}\nline hub a -1", () => {
+    expect run_command("net --flows").stdout.starts_with("From  To     Old order\nhub   b ")
+  })
+}

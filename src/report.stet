@@ -80,3 +80,21 @@ pub fn summary(network: Network, comparison: Comparison) -> Text {
 
   text + "{conclusion(network, comparison.challenge)}\n"
 }
+
+// A table of each line's flow in MW, with a column for each order that solved the network.
+pub fn flows(network: Network, comparison: Comparison) -> Text {
+  var rows: List<List<Text>> = [["From", "To", "Old order"]]
+  for i, line in network.lines {
+    flow = comparison.old_trial.solution.flows[i]
+    rows.push([name_of(network, line.from), name_of(network, line.to), flow.to_fixed(6)])
+  }
+
+  if comparison.challenge is :solved(new_trial, _) {
+    rows[0].extend(["New order", "Difference"])
+    for i, difference in differences(comparison.old_trial, new_trial) {
+      rows[i + 1].extend([new_trial.solution.flows[i].to_fixed(6), three_digits(difference)])
+    }
+  }
+
+  unicode.format_table(rows, [:left, :left, :right, :right, :right])
+}
