@@ -1,4 +1,4 @@
-// grid-order [--tolerance MW] [--flows] NETWORK
+// grid-order [--tolerance MW] [--flows] [--save FILE] NETWORK
 //
 // Solves a network in the old C module's order and in a minimum degree order, and says which to
 // use.
@@ -18,9 +18,12 @@ data Options {
   network: cli.File,
   tolerance: Tolerance = 1e-6,  // how far a line's two flows may be apart
   flows: Bool,                  // list every line's flow in both orders
+  save: cli.File?,              // write the order to use, with one junction on each line
 }
 
-Options is cli.Cli { network as "NETWORK", tolerance as "--tolerance MW" }
+Options is cli.Cli {
+  network as "NETWORK", tolerance as "--tolerance MW", save as "--save FILE"
+}
 
 type Failure = bad_input(Text) | unfinished(Text)
 
@@ -48,10 +51,29 @@ fn compare(network: Network, tolerance: Tolerance) -> Comparison {
   }
 }
 
+fn check_output(output: cli.File, input: cli.File) {
+  is_input = io.is_same_file(output.path(), input.path()) catch e {
+    fail Failure.bad_input("{e.unquoted()}")
+  }
+
+  if is_input { fail Failure.bad_input("--save would overwrite the network") }
+}
+
+fn save_order(file: cli.File, network: Network, comparison: Comparison) {
+  text = report.order_file(network, comparison.chosen().order)
+  io.save_or_print(file.path(), add => add(text)) catch e {
+    fail Failure.unfinished("the order wasn't saved: {e.unquoted()}")
+  }
+}
+
 // Returns whether the new order was adopted.
 fn run(options: Options) -> Bool {
   network = read_network(options.network)
+  if options.save is some(file) { check_output(file, options.network) }
   comparison = compare(network, options.tolerance)
+
+  // Save first, so that a report never announces an order that wasn't saved.
+  if options.save is some(file) { save_order(file, network, comparison) }
   io.with_stdout(add => {
     if options.flows { add("{report.flows(network, comparison)}\n") }
     add(report.summary(network, comparison))

@@ -1,5 +1,5 @@
 // These tests run the real main, and the real C module, on a simulated machine.
-import server/scenarios { CommandResult, run_command }
+import server/scenarios { CommandResult, check_all_or_nothing, read_file, run_command, write_file }
 import ./samples { file_of, network_that_suits_the_old_order }
 
 const valley: [u8] = embed "../examples/valley.txt"
@@ -147,5 +147,38 @@ test "--flows lists each line before the summary" with scenarios {
 test "--flows has just the old order's if the new one fails" with scenarios {
   with_network("{chain}\nline hub a -1", () => {
     expect run_command("net --flows").stdout.starts_with("From  To     Old order\nhub   b ")
+  })
+}
+
+test "--save writes the new order if it's adopted, and otherwise the old one" with scenarios {
+  with_network(chain, () => {
+    expect run_command("net --save order") == run_command("net")
+    expect read_file("order") == "west\na\nb\nc\neast\n"
+
+    expect run_command("net --save order --tolerance 0").exit_code == 1
+    expect read_file("order") == "west\neast\nb\na\nc\n"
+  })
+}
+
+test "a run that reaches no verdict leaves the saved order alone" with scenarios {
+  with_network(each("", "line", "junction a 0\njunction b 1\nline a b 1\nline a b -1"), () => {
+    write_file("order", "b\n")
+    expect run_command("net --save order").exit_code >= 2 and read_file("order") == "b\n"
+  })
+}
+
+test "--save won't overwrite the network, and reports a file that it can't write" with scenarios {
+  with_network(chain, () => {
+    expect run_command("net --save ./net") == refusal(2, "--save would overwrite the network")
+    expect read_file("net") == chain
+    expect run_command("net --save absent/order")
+      == refusal(3, "the order wasn't saved: absent/order: no such file or folder")
+  })
+}
+
+test "whatever fails, the saved order is the last one or the new one" with scenarios {
+  with_network(chain, () => {
+    write_file("order", "b\n")
+    check_all_or_nothing("net --save order")
   })
 }

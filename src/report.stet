@@ -98,3 +98,8 @@ pub fn flows(network: Network, comparison: Comparison) -> Text {
 
   unicode.format_table(rows, [:left, :left, :right, :right, :right])
 }
+
+// The junctions' names, one on each line. This is for other programs, so nothing is escaped.
+pub fn order_file(network: Network, order: [Size]) -> Text {
+  order.map(junction => "{network.junctions[junction].name}\n").join("")
+}
