@@ -3,7 +3,8 @@
 ## Open questions
 - **Which load flow?** The spec asks for "a simple linear solver" and for line flows. We took that
   to mean the DC load flow: real power only, with a reactance for each line and no losses.
-- **What tolerance?** The spec gives none. It's 0.000001 MW on every line, unless the user sets another.
+- **What tolerance?** The spec gives none. It's 0.001 MW on every line, unless the user sets
+  another. Rounding alone moves a flow by 0.00004 MW in a grid of 360,000 junctions.
 - **What does adopting an order do?** The old module keeps no order between runs. So the command
   says which order to use, and saves it if asked.
 

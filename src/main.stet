@@ -16,9 +16,9 @@ import ./trial
 // Exits with 0 if the new order is adopted, and 1 if the old one is kept.
 data Options {
   network: cli.File,
-  tolerance: Tolerance = 1e-6,  // how far a line's two flows may be apart
-  flows: Bool,                  // list every line's flow in both orders
-  save: cli.File?,              // write the order to use, with one junction on each line
+  tolerance: Tolerance = 0.001,  // how far a line's two flows may be apart
+  flows: Bool,                   // list every line's flow in both orders
+  save: cli.File?,               // write the order to use, with one junction on each line
 }
 
 Options is cli.Cli {

@@ -37,7 +37,7 @@ test "the report has both orders' terms and operations, and the verdict" with sc
     Operations                    26         21
 
     Largest difference in a flow: 7.11e-15 MW, from b to c
-    Tolerance: 0.000001 MW
+    Tolerance: 0.001 MW
     The new order is adopted.
 
     """
