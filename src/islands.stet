@@ -40,11 +40,6 @@ fn first_junctions(junction_count: Size, lines: [Line]) -> List<Size> {
       islands.smallest_in_set(done.from) == islands.smallest_in_set(done.to)
     }
 
-    invariant every j in 0..junction_count { 0 <= islands.smallest_in_set(j) <= j }
-    invariant every j in 0..junction_count {
-      islands.smallest_in_set(islands.smallest_in_set(j)) == islands.smallest_in_set(j)
-    }
-
     invariant every sides: List<Bool> {
       if sides.size == junction_count and is_split(sides, lines) {
         every j in 0..junction_count { sides[j] == sides[islands.smallest_in_set(j)] }
@@ -73,7 +68,6 @@ pub fn references(is_marked: [Bool], lines: [Line]) -> List<Size> {
   firsts = first_junctions(is_marked.size, lines)
   var marked_in: List<Size?> = List.filled(is_marked.size, none)
   for junction, first in firsts {
-    invariant marked_in.size == firsts.size
     invariant every island, mark in marked_in {
       if mark is some(j) { j < junction and firsts[j] == island }
     }

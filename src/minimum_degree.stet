@@ -36,10 +36,6 @@ fn connect(edit connections: [Set<Size>], junction: Size, others: Set<Size>) {
       }
     }
 
-    invariant every a, listed in connections {
-      a == junction or others.has(a) or listed.size == (old connections)[a].size
-    }
-
     if other == junction { continue }
     connections[junction].add(other)
     connections[other].add(junction)
@@ -93,10 +89,6 @@ fn eliminate(edit connections: [Set<Size>], junction: Size, joined: Set<Size>) -
       }
     }
 
-    invariant every a, listed in connections {
-      a == junction or neighbors.has(a) or listed.size == (old connections)[a].size
-    }
-
     connections[neighbor].swap_remove(junction)
     if not joined.has(neighbor) { connect(edit connections, neighbor, neighbors) }
   }
@@ -129,7 +121,6 @@ fn Remainder.new(network: Network) -> Remainder {
   connections = network.connections()
   var waiting = Waiting(connections.size)
   for junction, others in connections {
-    invariant waiting.degrees.size == connections.size
     invariant every j, degree in waiting.degrees {
       degree
         == if j < junction and not network.is_reference[j] {
@@ -161,7 +152,6 @@ fn Remainder.eliminate_next(edit self) -> Size? {
   @last_joined = eliminate(edit @connections, junction, @last_joined)
   spec before = @waiting.degrees
   for neighbor in @last_joined {
-    invariant @waiting.degrees.size == before.size
     invariant every j, degree in @waiting.degrees {
       degree
         == if @last_joined.has(j) and not _rest.has(j) {
