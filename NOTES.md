@@ -17,3 +17,22 @@
 5. Each step of the new order takes a junction with the fewest connections at that moment, counting
    those that earlier steps added.
 6. The flows balance at every junction but the references, whichever order is used.
+
+## Other rules
+- Both orderings count a junction's distinct neighbors, leaving out references. A tie goes to the
+  junction that's earlier in the file.
+- A pair of junctions is one term, though it appears twice in the symmetric equations. A term whose
+  value cancels to 0 still counts.
+- A reference's own power is ignored.
+- A flow is positive from a line's first junction to its second.
+- Names are case-sensitive words. A word that begins with # starts a comment.
+- Statements may come in any order, so a line may come before its junctions.
+- A file is refused if it has no junctions, a name used twice, a line from a junction to itself, or
+  two marked references in one island.
+- The solver never changes the order to avoid a zero pivot, which negative reactances can cause. A
+  pivot counts as zero if it's at most 1e-14 of the sum of 1 / |reactance| over the junction's lines.
+- If only the new order meets a zero pivot or overflows, the old one is kept. If the old one does,
+  there's nothing to compare with, so nothing is adopted.
+- If the flows differ and the new order also adds more terms, the report gives the flows as the reason.
+- `--save` replaces its file all at once, before the report is printed. It leaves the file alone if
+  there's no verdict, and never overwrites the network.
