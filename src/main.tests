@@ -161,9 +161,11 @@ test "--save writes the new order if it's adopted, and otherwise the old one" wi
 }
 
 test "a run that reaches no verdict leaves the saved order alone" with scenarios {
-  with_network(each("", "line", "junction a 0\njunction b 1\nline a b 1\nline a b -1"), () => {
+  singular = "junction a 0\njunction b 1\nline a b 1\nline a b -1"
+  (text, exit_code) = each(("", 2), ("line", 2), (singular, 3))
+  with_network(text, () => {
     write_file("order", "b\n")
-    expect run_command("net --save order").exit_code >= 2 and read_file("order") == "b\n"
+    expect run_command("net --save order").exit_code == exit_code and read_file("order") == "b\n"
   })
 }
 
