@@ -1,5 +1,8 @@
 // The new ordering (Tinney's second scheme). It eliminates the junctions on paper, so that each
 // choice counts the connections that the earlier ones added.
+part proofs/minimum_degree
+
+import ./elimination { are_connected, degree, has_fewest, is_minimum_degree }
 import ./network { Network, is_symmetric }
 import ./order { is_order }
 import ./waiting { Waiting }
@@ -42,6 +45,19 @@ fn connect(edit connections: [Set<Size>], junction: Size, others: Set<Size>) {
   }
 }
 
+// Two junctions that remain are connected if they were before, or if both were its neighbors.
+spec fn is_eliminated(junction: Size, before: [Set<Size>], after: [Set<Size>]) -> Bool {
+  junction < before.size and after.size == before.size and every a, listed in after {
+    every b: Size {
+      listed.has(b)
+        == (a != junction
+          and b != junction
+          and a != b
+          and (before[a].has(b) or (before[junction].has(a) and before[junction].has(b))))
+    }
+  }
+}
+
 // Removes a junction, and connects its neighbors to each other. Returns the neighbors.
 //
 // `joined` is the neighbors that the last step returned. They're connected to each other already.
@@ -52,18 +68,7 @@ fn eliminate(edit connections: [Set<Size>], junction: Size, joined: Set<Size>) -
   proved require are_all_connected(joined, connections)
   claim identical(result, (old connections)[junction])
   claim is_symmetric(connections) and are_all_connected(result, connections)
-
-  // Two junctions that remain are connected if they were before, or if both were its neighbors.
-  claim every a, listed in connections {
-    every b: Size {
-      listed.has(b)
-        == (a != junction
-          and b != junction
-          and a != b
-          and ((old connections)[a].has(b) or (result.has(a) and result.has(b))))
-    }
-  }
-
+  claim is_eliminated(junction, old connections, connections)
   claim every a, listed in connections {
     a == junction or result.has(a) or listed.size == (old connections)[a].size
   }
@@ -101,8 +106,8 @@ type Remainder { connections: List<Set<Size>>, waiting: Waiting, last_joined: Se
   claim is_symmetric(@connections) and are_all_connected(@last_joined, @connections)
   // No degree is out of date, and nothing is connected to a junction that has gone.
   claim @waiting.degrees.size == @connections.size and every junction, others in @connections {
-    if @waiting.degrees[junction] is some(degree) {
-      degree == others.size
+    if @waiting.degrees[junction] is some(recorded) {
+      recorded == others.size
     } else {
       others.is_empty()
     }
@@ -121,8 +126,8 @@ fn Remainder.new(network: Network) -> Remainder {
   connections = network.connections()
   var waiting = Waiting(connections.size)
   for junction, others in connections {
-    invariant every j, degree in waiting.degrees {
-      degree
+    invariant every j, recorded in waiting.degrees {
+      recorded
         == if j < junction and not network.is_reference[j] {
           some(connections[j].size)
         } else {
@@ -136,14 +141,22 @@ fn Remainder.new(network: Network) -> Remainder {
   Remainder { connections, waiting, last_joined: Set() }
 }
 
+// Whether `junction` is the first of those that are left with the fewest connections.
+spec fn Remainder.is_next(self, junction: Size) -> Bool {
+  @has(junction) and every j, others in @connections {
+    if @has(j) {
+      @connections[junction].size < others.size
+        or (@connections[junction].size == others.size and junction <= j)
+    }
+  }
+}
+
 // Eliminates a junction that has the fewest connections now. Returns none if none is left.
 fn Remainder.eliminate_next(edit self) -> Size? {
   claim @connections.size == old @connections.size
   claim every j in 0..@connections.size { @has(j) == ((old self).has(j) and result != j) }
   claim if result is some(junction) {
-    (old self).has(junction) and every j, others in old @connections {
-      if (old self).has(j) { (old @connections)[junction].size <= others.size }
-    }
+    (old self).is_next(junction) and is_eliminated(junction, old @connections, @connections)
   } else {
     every j in 0..@connections.size { not @has(j) }
   }
@@ -152,8 +165,8 @@ fn Remainder.eliminate_next(edit self) -> Size? {
   @last_joined = eliminate(edit @connections, junction, @last_joined)
   spec before = @waiting.degrees
   for neighbor in @last_joined {
-    invariant every j, degree in @waiting.degrees {
-      degree
+    invariant every j, recorded in @waiting.degrees {
+      recorded
         == if @last_joined.has(j) and not _rest.has(j) {
           some(@connections[j].size)
         } else {
@@ -167,8 +180,16 @@ fn Remainder.eliminate_next(edit self) -> Size? {
   junction
 }
 
+// Whether these are the connections that the network has once `gone` have been eliminated.
+spec fn are_current(connections: [Set<Size>], network: Network, gone: [Size]) -> Bool {
+  connections.size == network.junctions.size and every a, listed in connections {
+    every b in 0..connections.size { listed.has(b) == are_connected(network, gone, a, b) }
+  }
+}
+
 pub fn order(network: Network) -> List<Size> {
   claim is_order(result, network.is_reference)
+  claim is_minimum_degree(network, result)
 
   var remainder = Remainder(network), order = List<Size>()
   loop {
@@ -178,7 +199,13 @@ pub fn order(network: Network) -> List<Size> {
       order.count_of(j) + Int(remainder.has(j)) == Int(not is_reference)
     }
 
+    invariant are_current(remainder.connections, network, order)
+    invariant is_minimum_degree(network, order)
+
+    spec before = remainder
     junction = remainder.eliminate_next() else return order
+    proof next_has_fewest(before, network, order, junction)
+    proof stays_current(before.connections, remainder.connections, network, order, junction)
     order.push(junction)
   }
 }

@@ -44,8 +44,17 @@ pub spec fn any_joins(lines: [Line], a: Int, b: Int) -> Bool {
   }
 }
 
-// Returns the junctions that each junction's equation has terms for. A reference has no equation
-// and is in none, and parallel lines share a term.
+// Whether a's equation has a term for b at the start. A reference has no equation and is in none,
+// and parallel lines share a term.
+pub spec fn Network.links(self, a: Int, b: Int) -> Bool {
+  0 <= a < @is_reference.size
+    and 0 <= b < @is_reference.size
+    and not @is_reference[a]
+    and not @is_reference[b]
+    and any_joins(@lines, a, b)
+}
+
+// Returns the junctions that each junction's equation has terms for.
 pub fn Network.connections(self) -> List<Set<Size>> {
   claim result.size == @junctions.size
   claim is_symmetric(result)
@@ -54,13 +63,26 @@ pub fn Network.connections(self) -> List<Set<Size>> {
   }
 
   claim every a, others in result {
-    every b in 0..result.size {
-      others.has(b) == (not @is_reference[a] and not @is_reference[b] and any_joins(@lines, a, b))
-    }
+    every b in 0..result.size { others.has(b) == @links(a, b) }
   }
 
   var connections = List.filled(@junctions.size, Set<Size>())
-  for line in @lines {
+  for at, line in @lines {
+    invariant every a, others in connections {
+      every b in others {
+        b < connections.size
+          and not @is_reference[a]
+          and not @is_reference[b]
+          and any_joins(@lines, a, b)
+      }
+    }
+
+    invariant every done in @lines[..at] {
+      if not @is_reference[done.from] and not @is_reference[done.to] {
+        connections[done.from].has(done.to) and connections[done.to].has(done.from)
+      }
+    }
+
     if @is_reference[line.from] or @is_reference[line.to] { continue }
     connections[line.from].add(line.to)
     connections[line.to].add(line.from)

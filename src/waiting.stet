@@ -37,8 +37,8 @@ pub fn Waiting.pop(edit self) -> Size? {
     junction < @degrees.size
       and (old @degrees)[junction] is some(lowest)
       and @degrees == (old @degrees).with_item_at(junction, none)
-      and every degree in @degrees {
-        if degree is some(d) { lowest <= d }
+      and every other, degree in @degrees {
+        if degree is some(d) { lowest < d or (lowest == d and junction < other) }
       }
   } else {
     @degrees == old @degrees and every degree in @degrees { degree is none }
