@@ -34,3 +34,19 @@ pub spec fn has_fewest(network: Network, gone: [Size], junction: Int) -> Bool {
 pub spec fn is_minimum_degree(network: Network, order: [Size]) -> Bool {
   every step, junction in order { has_fewest(network, order[..step], junction) }
 }
+
+// An extra term is a pair of junctions that elimination connects at some point, and no line does.
+pub spec fn is_extra_term(network: Network, order: [Size], a: Int, b: Int) -> Bool {
+  not network.links(a, b)
+    and any step in 0..=order.size { are_connected(network, order[..step], a, b) }
+}
+
+// Looks at every pair of the order's junctions, once.
+pub spec fn extra_term_count(network: Network, order: [Size]) -> Int {
+  range_list(0, order.size).sum(step => extra_terms_with_earlier(network, order, step))
+}
+
+pub spec fn extra_terms_with_earlier(network: Network, order: [Size], step: Int) -> Int {
+  junction = order.get(step) else return 0
+  order[..step].count(earlier => is_extra_term(network, order, earlier, junction))
+}
