@@ -1,8 +1,9 @@
 // Solves a network in both orders, and decides which one to use.
-import ./legacy { Solution, Unsolved }
+import ./elimination { extra_term_count, is_minimum_degree }
+import ./legacy { Legacy, Solution, Unsolved }
 import ./network { Network }
 import ./order { is_order }
-import ./trial { Trial }
+import ./trial { Trial, is_old_order }
 
 // How far a line's two flows may be apart, in MW.
 pub type Tolerance = F64 where it >= 0.0, "can't be negative"
@@ -45,8 +46,25 @@ pub fn Comparison.new(network: Network, tolerance: Tolerance) -> Comparison {
     identical(result.tolerance, tolerance) and result.old_trial.is_of(network)
   }
 
-  claim if succeeds and result.challenge is :solved(new_trial, _) { new_trial.is_of(network) }
+  claim if succeeds {
+    is_old_order(network, result.old_trial.order) and result.old_trial.is_from_solver(network)
+  }
+
+  claim if succeeds and result.challenge is :solved(new_trial, _) {
+    is_minimum_degree(network, new_trial.order)
+      and new_trial.is_of(network)
+      and new_trial.is_from_solver(network)
+  }
+
+  // The new order is only written off if the solver failed.
+  claim if succeeds and result.challenge is :unsolved(_) { Legacy.solve failed _ }
+
+  // The order to use is complete, and never adds more terms than the one that the analysts had.
   claim if succeeds { is_order(result.chosen().order, network.is_reference) }
+  claim if succeeds {
+    extra_term_count(network, result.chosen().order)
+      <= extra_term_count(network, result.old_trial.order)
+  }
 
   old_trial = Trial.of_old_order(network)
   new_trial = Trial.of_new_order(network) catch Unsolved(reason) {

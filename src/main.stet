@@ -25,6 +25,24 @@ Options is cli.Cli {
   network as "NETWORK", tolerance as "--tolerance MW", save as "--save FILE"
 }
 
+// All that's ever saved is the order that was chosen for the network that was read.
+claim never uses files except [files.read, save]
+
+claim before save(_, text) {
+  last read_network returned network
+    and last Comparison.new(compared, _) returned comparison
+    and identical(compared, network)
+    and report.lists(text, network, comparison.chosen().order)
+}
+
+// It's never saved over the network.
+claim before save(file, _) {
+  last read_network(input) returned _
+    and last io.is_same_file(first, second) returned false
+    and first == file.path()
+    and second == input.path()
+}
+
 type Failure = bad_input(Text) | unfinished(Text)
 
 fn read_network(file: cli.File) -> Network {
@@ -59,8 +77,7 @@ fn check_output(output: cli.File, input: cli.File) {
   if is_input { fail Failure.bad_input("--save would overwrite the network") }
 }
 
-fn save_order(file: cli.File, network: Network, comparison: Comparison) {
-  text = report.order_file(network, comparison.chosen().order)
+fn save(file: cli.File, text: Str) {
   io.save_or_print(file.path(), add => add(text)) catch e {
     fail Failure.unfinished("the order wasn't saved: {e.unquoted()}")
   }
@@ -68,12 +85,24 @@ fn save_order(file: cli.File, network: Network, comparison: Comparison) {
 
 // Returns whether the new order was adopted.
 fn run(options: Options) -> Bool {
+  claim before read_network(file) { identical(file, options.network) }
+  claim before Comparison.new(_, tolerance) { identical(tolerance, options.tolerance) }
+  claim before save(file, _) { identical(some(file), options.save) }
+  claim if succeeds and options.save is not none { save returned _ }
+  claim if succeeds {
+    last Comparison.new returned comparison
+      and result == (comparison.challenge is :solved(_, :adopted))
+  }
+
   network = read_network(options.network)
   if options.save is some(file) { check_output(file, options.network) }
   comparison = compare(network, options.tolerance)
 
   // Save first, so that a report never announces an order that wasn't saved.
-  if options.save is some(file) { save_order(file, network, comparison) }
+  if options.save is some(file) {
+    save(file, report.order_file(network, comparison.chosen().order))
+  }
+
   io.with_stdout(add => {
     if options.flows { add("{report.flows(network, comparison)}\n") }
     add(report.summary(network, comparison))
@@ -89,6 +118,10 @@ fn report_error(exit_code: u8, message: Str) -> u8 {
 }
 
 fn main() -> u8 {
+  claim (run returned true) == (result == 0 and run called)
+  claim if run returned false { result == 1 }
+  claim if run failed _ { result == 2 or result == 3 }
+
   options = cli.read<Options>("grid-order") catch e { return cli.report(e) }
   is_adopted = run(options) catch failure {
     return match failure {

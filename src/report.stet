@@ -99,7 +99,23 @@ pub fn flows(network: Network, comparison: Comparison) -> Text {
   unicode.format_table(rows, [:left, :left, :right, :right, :right])
 }
 
-// The junctions' names, one on each line. This is for other programs, so nothing is escaped.
+// Whether `text` has these junctions' names, one on each line, and nothing else.
+pub spec fn lists(text: [u8], network: Network, order: [Size]) -> Bool {
+  text == order.flat_map(junction => name_line(network, junction))
+}
+
+spec fn name_line(network: Network, junction: Size) -> [u8] {
+  if junction < network.junctions.size {
+    network.junctions[junction].name.bytes + ['\n']
+  } else {
+    []
+  }
+}
+
+// This is for other programs, so nothing is escaped.
 pub fn order_file(network: Network, order: [Size]) -> Text {
+  proved require every junction in order { junction < network.junctions.size }
+  claim lists(result, network, order)
+
   order.map(junction => "{network.junctions[junction].name}\n").join("")
 }

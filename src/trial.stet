@@ -1,5 +1,6 @@
 // One run of the kept solver in one order. Nothing is proved about the C module, so what it
 // returns is checked here, and a Trial can't be made without those checks.
+import ./elimination { extra_term_count, is_minimum_degree }
 import ./legacy { Legacy, Solution }
 import ./minimum_degree
 import ./network { Network }
@@ -17,15 +18,34 @@ pub type Trial {
 pub type Mismatch = bad_order | terms(predicted: Size, counted: Size)
 
 pub spec fn Trial.is_of(self, network: Network) -> Bool {
-  is_order(@order, network.is_reference) and @solution.flows.size == network.lines.size
+  is_order(@order, network.is_reference)
+    and @predicted_terms == extra_term_count(network, @order)
+    and @solution.flows.size == network.lines.size
+}
+
+// Whether the solver gave this solution when it was asked about this network, in this order.
+pub spec fn Trial.is_from_solver(self, network: Network) -> Bool {
+  any Legacy.solve(is_reference, lines, powers, order) returned solution {
+    is_reference == network.is_reference
+      and identical(lines, network.lines)
+      and powers.size == network.junctions.size
+      and (every j, power in powers { identical(power, network.junctions[j].power) })
+      and order == @order
+      and identical(solution, @solution)
+  }
+}
+
+// Whether the C module gave this order when it was asked about this network.
+pub spec fn is_old_order(network: Network, order: [Size]) -> Bool {
+  any Legacy.order_by_connections(is_reference, lines) returned given {
+    is_reference == network.is_reference and identical(lines, network.lines) and given == order
+  }
 }
 
 fn Trial.run(network: Network, take order: List<Size>) -> Trial {
   proved require is_order(order, network.is_reference)
   claim if succeeds { result.order == old order and result.is_of(network) }
-  claim if succeeds {
-    result.predicted_terms == prediction.extra_terms(network, result.order)
-  }
+  claim if succeeds { result.is_from_solver(network) }
 
   predicted_terms = prediction.extra_terms(network, order)
   powers = network.junctions.map(junction => junction.power)
@@ -43,7 +63,8 @@ fn Trial.run(network: Network, take order: List<Size>) -> Trial {
 }
 
 pub fn Trial.of_old_order(network: Network) -> Trial {
-  claim if succeeds { result.is_of(network) }
+  claim if succeeds { result.is_of(network) and result.is_from_solver(network) }
+  claim if succeeds { is_old_order(network, result.order) }
 
   order = Legacy.order_by_connections(network.is_reference, network.lines)
   if not is_valid(order, network.is_reference) { fail Mismatch.bad_order }
@@ -51,9 +72,8 @@ pub fn Trial.of_old_order(network: Network) -> Trial {
 }
 
 pub fn Trial.of_new_order(network: Network) -> Trial {
-  claim if succeeds {
-    result.is_of(network) and result.order == minimum_degree.order(network)
-  }
+  claim if succeeds { result.is_of(network) and result.is_from_solver(network) }
+  claim if succeeds { is_minimum_degree(network, result.order) }
 
   Trial.run(network, minimum_degree.order(network))
 }
