@@ -5,6 +5,9 @@
   to mean the DC load flow: real power only, with a reactance for each line and no losses.
 - **What tolerance?** The spec gives none. It's 0.001 MW on every line, unless the user sets
   another. Rounding alone moves a flow by 0.00004 MW in a grid of 360,000 junctions.
+- **How well must the flows balance?** The spec only compares the two orders, but rounding can spoil
+  both alike when reactances differ by ten or more powers of ten. So an order counts as failing if it
+  leaves a junction out of balance by more than 0.001 MW, or the tolerance if that's larger.
 - **What does adopting an order do?** The old module keeps no order between runs. So the command
   says which order to use, and saves it if asked.
 
@@ -31,8 +34,8 @@
   two marked references in one island.
 - The solver never changes the order to avoid a zero pivot, which negative reactances can cause. A
   pivot counts as zero if it's at most 1e-14 of the sum of 1 / |reactance| over the junction's lines.
-- If only the new order meets a zero pivot or overflows, the old one is kept. If the old one does,
-  there's nothing to compare with, so nothing is adopted.
+- If only the new order meets a zero pivot, overflows or doesn't balance, the old one is kept. If the
+  old one does, there's nothing to compare with, so nothing is adopted.
 - If the flows differ and the new order also adds more terms, the report gives the flows as the reason.
 - `--save` replaces its file all at once, before the report is printed. It leaves the file alone if
   there's no verdict, and never overwrites the network.

@@ -1,12 +1,19 @@
 // Solves a network in both orders, and decides which one to use.
+import ./balance { is_balanced }
 import ./elimination { extra_term_count, is_minimum_degree }
-import ./legacy { Legacy, Solution, Unsolved }
+import ./legacy { Solution, Unsolved }
 import ./network { Network }
 import ./order { is_order }
-import ./trial { Trial, is_old_order }
+import ./trial { Trial, has_solver_failed, is_old_order }
 
 // How far a line's two flows may be apart, in MW.
 pub type Tolerance = F64 where it >= 0.0, "can't be negative"
+
+// How far out of balance a junction may be, in MW. Rounding always leaves a little, so asking that
+// the two orders agree more closely than a kilowatt doesn't tighten this.
+fn max_imbalance(tolerance: Tolerance) -> F64 {
+  if tolerance > 0.001 { tolerance } else { 0.001 }
+}
 
 pub type Verdict = adopted | adds_more_terms | flows_differ
 
@@ -57,7 +64,9 @@ pub fn Comparison.new(network: Network, tolerance: Tolerance) -> Comparison {
   }
 
   // The new order is only written off if the solver failed.
-  claim if succeeds and result.challenge is :unsolved(_) { Legacy.solve failed _ }
+  claim if succeeds and result.challenge is :unsolved(_) {
+    has_solver_failed(network, max_imbalance(tolerance))
+  }
 
   // The order to use is complete, and never adds more terms than the one that the analysts had.
   claim if succeeds { is_order(result.chosen().order, network.is_reference) }
@@ -66,8 +75,15 @@ pub fn Comparison.new(network: Network, tolerance: Tolerance) -> Comparison {
       <= extra_term_count(network, result.old_trial.order)
   }
 
-  old_trial = Trial.of_old_order(network)
-  new_trial = Trial.of_new_order(network) catch Unsolved(reason) {
+  // No flows that are out of balance are ever shown, or used to judge an order.
+  spec limit = if tolerance > 0.001 { tolerance } else { 0.001 }
+  claim if succeeds { is_balanced(network, result.old_trial.solution.flows, limit) }
+  claim if succeeds and result.challenge is :solved(new_trial, _) {
+    is_balanced(network, new_trial.solution.flows, limit)
+  }
+
+  old_trial = Trial.of_old_order(network, max_imbalance(tolerance))
+  new_trial = Trial.of_new_order(network, max_imbalance(tolerance)) catch Unsolved(reason) {
     return Comparison { tolerance, old_trial, challenge: :unsolved(reason) }
   }
 

@@ -38,10 +38,17 @@ test "the old order is kept when minimum degree adds more terms" {
 }
 
 test "the old order is kept when the solver gives other flows for the new one" {
+  Legacy.solve.answer_next(solution(0, [4.0, 1.0, 0.5]))
+  Legacy.solve.answer_next(solution(0, [4.0, 1.1, 0.4]))
+  comparison = Comparison(network_of(3, [(0, 1), (1, 2), (1, 2)]), 1e-6)
+  expect comparison.challenge is :solved(_, :flows_differ) and not comparison.is_adopted()
+}
+
+test "the old order is kept when only the new one's flows don't balance" {
   Legacy.solve.answer_next(solution(0, [4.0, 1.5]))
   Legacy.solve.answer_next(solution(0, [4.0, 1.6]))
   comparison = Comparison(network_of(3, [(0, 1), (1, 2)]), 1e-6)
-  expect comparison.challenge is :solved(_, :flows_differ) and not comparison.is_adopted()
+  expect comparison.challenge is :unsolved(:unbalanced(1)) and not comparison.is_adopted()
 }
 
 // The capacitor cancels junction 2's own term, unless junction 1 goes first, as in the old order.

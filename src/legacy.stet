@@ -13,7 +13,8 @@ pub data Solution {
 } where flows.all(flow => flow.is_finite())
 
 // The solver never departs from its order, so one order can fail where another works.
-pub type Unsolved = zero_pivot(junction: Size) | overflow
+// It doesn't notice when its flows are unbalanced, so trial.stet checks for that.
+pub type Unsolved = zero_pivot(junction: Size) | overflow | unbalanced(junction: Size)
 
 pub data BadOrder {}
 pub data OutOfMemory {}

@@ -100,6 +100,18 @@ test "it exits with 3 if the old order fails" with scenarios {
   })
 }
 
+// Rounding loses 0.1 MW of the 500 here, and both orders lose the same.
+test "flows that agree but don't balance get no verdict, unless the tolerance allows it"
+    with scenarios {
+  network = "junction a 0\njunction b 0\njunction c -500\nline a b 0.3\nline b c 1e-13"
+  reason = "its flows don't balance at junction b"
+  with_network(network, () => {
+    expect run_command("net {each("", "--tolerance 0", "--tolerance 0.03")}")
+      == refusal(3, "the old order fails, so there's nothing to compare with: {reason}")
+    expect run_command("net --tolerance 0.1").exit_code == 0
+  })
+}
+
 test "it exits with 2 for a bad file or option" with scenarios {
   with_network("junction a 0\nline a b 1", () => {
     expect run_command("net") == refusal(2, "net:2: there's no junction named b")

@@ -17,6 +17,7 @@ pub fn why_unsolved(network: Network, reason: Unsolved) -> Text {
   match reason {
     :zero_pivot(junction) => "it meets a zero pivot at junction {name_of(network, junction)}"
     :overflow => "its numbers grow too large to hold"
+    :unbalanced(junction) => "its flows don't balance at junction {name_of(network, junction)}"
   }
 }
 

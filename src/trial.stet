@@ -1,7 +1,8 @@
 // One run of the kept solver in one order. Nothing is proved about the C module, so what it
 // returns is checked here, and a Trial can't be made without those checks.
+import ./balance { first_unbalanced, is_balanced }
 import ./elimination { extra_term_count, is_minimum_degree }
-import ./legacy { Legacy, Solution }
+import ./legacy { Legacy, Solution, Unsolved }
 import ./minimum_degree
 import ./network { Network }
 import ./order { is_order, is_valid }
@@ -42,10 +43,21 @@ pub spec fn is_old_order(network: Network, order: [Size]) -> Bool {
   }
 }
 
-fn Trial.run(network: Network, take order: List<Size>) -> Trial {
+// Whether a call of the solver failed, or gave flows that are out of balance by more than the
+// limit.
+pub spec fn has_solver_failed(network: Network, max_imbalance: F64) -> Bool {
+  Legacy.solve failed _
+    or any Legacy.solve returned solution {
+      not is_balanced(network, solution.flows, max_imbalance)
+    }
+}
+
+fn Trial.run(network: Network, take order: List<Size>, max_imbalance: F64) -> Trial {
   proved require is_order(order, network.is_reference)
   claim if succeeds { result.order == old order and result.is_of(network) }
   claim if succeeds { result.is_from_solver(network) }
+  claim if succeeds { is_balanced(network, result.solution.flows, max_imbalance) }
+  claim if fails Unsolved(_) { has_solver_failed(network, max_imbalance) }
 
   predicted_terms = prediction.extra_terms(network, order)
   powers = network.junctions.map(junction => junction.power)
@@ -59,21 +71,25 @@ fn Trial.run(network: Network, take order: List<Size>) -> Trial {
     fail Mismatch.terms(predicted_terms, solution.extra_terms)
   }
 
+  if first_unbalanced(network, solution.flows, max_imbalance) is some(junction) {
+    fail Unsolved.unbalanced(junction)
+  }
+
   Trial { order, predicted_terms, solution }
 }
 
-pub fn Trial.of_old_order(network: Network) -> Trial {
+pub fn Trial.of_old_order(network: Network, max_imbalance: F64) -> Trial {
   claim if succeeds { result.is_of(network) and result.is_from_solver(network) }
   claim if succeeds { is_old_order(network, result.order) }
 
   order = Legacy.order_by_connections(network.is_reference, network.lines)
   if not is_valid(order, network.is_reference) { fail Mismatch.bad_order }
-  Trial.run(network, order)
+  Trial.run(network, order, max_imbalance)
 }
 
-pub fn Trial.of_new_order(network: Network) -> Trial {
+pub fn Trial.of_new_order(network: Network, max_imbalance: F64) -> Trial {
   claim if succeeds { result.is_of(network) and result.is_from_solver(network) }
   claim if succeeds { is_minimum_degree(network, result.order) }
 
-  Trial.run(network, minimum_degree.order(network))
+  Trial.run(network, minimum_degree.order(network), max_imbalance)
 }

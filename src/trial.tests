@@ -4,7 +4,7 @@ import ./samples { network_of, random_network }
 // Kirchhoff's two laws leave only one answer, so together they check the solver completely.
 test "in either order, the flows balance at each junction and around each loop" (seed: u32) {
   network = random_network(seed)
-  for trial in [Trial.of_old_order(network), Trial.of_new_order(network)] {
+  for trial in [Trial.of_old_order(network, 0.001), Trial.of_new_order(network, 0.001)] {
     flows = trial.solution.flows
     var surplus = network.junctions.map(junction => junction.power)
     for i, line in network.lines {
@@ -42,7 +42,7 @@ test "in either order, the flows balance at each junction and around each loop" 
 test "the old order goes by the connections at the start" (seed: u32) {
   network = random_network(seed)
   model = Model(network)
-  expect Trial.of_old_order(network).order
+  expect Trial.of_old_order(network, 0.001).order
     == model.left().sorted_by(junction => model.neighbors(junction).size)
 }
 
@@ -52,11 +52,11 @@ fn chain() -> Network { network_of(3, [(0, 1), (1, 2)]) }
 test "a wrong order from the C module is refused before it's used" {
   order: List<Size> = each([1], [1, 2, 1], [0, 1, 2], [1, 3])
   Legacy.order_by_connections.answer_next(order)
-  expect Trial.of_old_order(chain()) fails Mismatch.bad_order
+  expect Trial.of_old_order(chain(), 0.001) fails Mismatch.bad_order
   expect Legacy.solve never called
 }
 
 test "a count that differs from the prediction is refused" {
   Legacy.solve.answer_next(Solution { extra_terms: 1, operations: 6, flows: [4.0, 1.5] })
-  expect Trial.of_new_order(chain()) fails Mismatch.terms(0, 1)
+  expect Trial.of_new_order(chain(), 0.001) fails Mismatch.terms(0, 1)
 }
