@@ -1,6 +1,6 @@
 import ./legacy { Legacy, Line }
 import ./network { Junction }
-import ./samples { network_of, network_that_suits_the_old_order, random_network }
+import ./samples { network_of, network_that_suits_the_old_order, random_network, realistic_network }
 
 fn solution(extra_terms: Size, flows: List<F64>) -> Solution {
   Solution { extra_terms, operations: 1, flows }
@@ -67,6 +67,15 @@ test "the old order is kept when only the new one meets a zero pivot" {
 test "on ordinary networks the flows agree, so the terms decide" (seed: u32) {
   comparison = Comparison(random_network(seed), 1e-6)
   :solved(new_trial, _) = comparison.challenge else panic("every reactance is positive")
+  expect comparison.is_adopted()
+    == (new_trial.predicted_terms <= comparison.old_trial.predicted_terms)
+}
+
+test "realistic networks agree within the default tolerance, so the terms decide there too" (
+  seed: u32,
+) {
+  comparison = Comparison(realistic_network(seed), 0.001)
+  :solved(new_trial, _) = comparison.challenge else panic("no capacitor cancels its line")
   expect comparison.is_adopted()
     == (new_trial.predicted_terms <= comparison.old_trial.predicted_terms)
 }

@@ -1,8 +1,8 @@
 import ./model { Model }
-import ./samples { network_of, random_network }
+import ./samples { network_of, network_of_either_kind }
 
 test "each step takes the first junction that has the fewest connections then" (seed: u32) {
-  network = random_network(seed)
+  network = network_of_either_kind(seed)
   var model = Model(network)
   for junction in order(network) {
     expect model.left().min_by(other => model.neighbors(other).size) == junction

@@ -1,4 +1,4 @@
-import ./samples { network_of, random_network }
+import ./samples { island_of, network_of, network_of_either_kind }
 
 fn marking(network: Network, marked: [Int]) -> Network {
   var junctions = copy network.junctions
@@ -18,18 +18,17 @@ test "two marks in one island are refused" {
   expect marking(three_islands(), [2, 4, 5]) fails islands.TwoReferences { first: 2, second: 4 }
 }
 
-test "spreading along the lines from any junction reaches exactly one reference" (seed: u32) {
-  network = random_network(seed)
+test "spreading along the lines from any junction reaches one reference, the marked or the first" (
+  seed: u32,
+) {
+  network = network_of_either_kind(seed)
   for start in 0..network.junctions.size {
-    var reached = Set.of([start]), size_before = 0
-    while reached.size > size_before {
-      size_before = reached.size
-      for line in network.lines {
-        if reached.has(line.from) or reached.has(line.to) { reached.extend([line.from, line.to]) }
-      }
-    }
-
+    reached = island_of(start, network.lines)
     expect reached.count(junction => network.is_reference[junction]) == 1
+
+    members = reached.keys().sorted()
+    marked = members.first_where(junction => network.junctions[junction].is_marked_reference)
+    expect network.is_reference[marked else members[0]]
   }
 }
 

@@ -1,4 +1,4 @@
-import ./samples { file_of, random_network }
+import ./samples { file_of, network_of_either_kind }
 
 test "a file can have comments, blank lines, CR LF, and a line before its junctions" {
   network = parse(
@@ -13,7 +13,7 @@ test "a file can have comments, blank lines, CR LF, and a line before its juncti
 }
 
 test "a network reads back as it was written" (seed: u32) {
-  network = random_network(seed)
+  network = network_of_either_kind(seed)
   parsed = parse(file_of(network))
   expect parsed.junctions == network.junctions and parsed.lines == network.lines
 }

@@ -1,7 +1,7 @@
 import random
 import ./legacy { Legacy }
 import ./model { Model }
-import ./samples { network_of, random_network }
+import ./samples { network_of, network_of_either_kind }
 
 fn expect_three_counts_to_agree(network: Network, order: [Size]) {
   var model = Model(network)
@@ -19,7 +19,7 @@ test "a ring of five needs two extra terms" {
 }
 
 test "the prediction, the solver and the model agree for any order" (seed: u32, shuffle_seed: u32) {
-  network = random_network(seed)
+  network = network_of_either_kind(seed)
   var order = Model(network).left(), rng = random.new(shuffle_seed)
   rng.shuffle(edit order)
   expect_three_counts_to_agree(network, order)

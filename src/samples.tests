@@ -24,6 +24,54 @@ pub fn random_network(seed: u32) -> Network {
   network_of(junction_count, ends)
 }
 
+// The same shapes, with a real network's numbers. Reactances run from a bus tie's 0.00001 to 10,
+// powers go up to 1,000 MW either way, and most islands have a marked reference.
+pub fn realistic_network(seed: u32) -> Network {
+  shape = random_network(seed)
+  var rng = random.new(~seed), junction_count = shape.junctions.size, lines = List<Line>()
+  for Line { from, to, .. } in shape.lines {
+    reactance = F64(10).pow(6.0 * rng.float() - 5.0)
+    if rng.below(4) > 0 {
+      lines.push(Line { from, to, reactance })
+      continue
+    }
+
+    // A series capacitor cancels 10% to 80% of its line's reactance, from a junction of its own.
+    lines.push(Line { from, to: junction_count, reactance })
+    lines.push(Line { from: junction_count, to, reactance: -reactance * (0.1 + 0.7 * rng.float()) })
+    junction_count += 1
+  }
+
+  var junctions = List.filled_by(junction_count, i => Junction {
+    name: "j{i}",
+    power: 2000.0 * rng.float() - 1000.0,
+  })
+
+  for first, is_first in shape.is_reference {
+    if not is_first or rng.below(4) == 0 { continue }
+    island = island_of(first, lines).keys()
+    junctions[island[rng.below(island.size)]].is_marked_reference = true
+  }
+
+  Network(junctions, lines)
+}
+
+pub fn island_of(start: Size, lines: [Line]) -> Set<Size> {
+  var reached = Set.of([start]), size_before = 0
+  while reached.size > size_before {
+    size_before = reached.size
+    for line in lines {
+      if reached.has(line.from) or reached.has(line.to) { reached.extend([line.from, line.to]) }
+    }
+  }
+
+  reached
+}
+
+pub fn network_of_either_kind(seed: u32) -> Network {
+  if each(false, true) { realistic_network(seed) } else { random_network(seed) }
+}
+
 // Minimum degree is only a rule of thumb. Here it adds 3 terms, and the old order adds 2.
 pub fn network_that_suits_the_old_order() -> Network {
   network_of(8, [
@@ -44,7 +92,11 @@ pub fn network_that_suits_the_old_order() -> Network {
 
 pub fn file_of(network: Network) -> Text {
   var text = ""
-  for junction in network.junctions { text.add("junction {junction.name} {junction.power}\n") }
+  for junction in network.junctions {
+    mark = if junction.is_marked_reference { " reference" } else { "" }
+    text.add("junction {junction.name} {junction.power}{mark}\n")
+  }
+
   for line in network.lines { text.add("line j{line.from} j{line.to} {line.reactance}\n") }
   text
 }

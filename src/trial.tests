@@ -1,9 +1,8 @@
 import ./model { Model }
-import ./samples { network_of, random_network }
+import ./samples { network_of, network_of_either_kind, random_network, realistic_network }
 
 // Kirchhoff's two laws leave only one answer, so together they check the solver completely.
-test "in either order, the flows balance at each junction and around each loop" (seed: u32) {
-  network = random_network(seed)
+fn expect_kirchhoffs_laws(network: Network, max_surplus: F64, max_angle_error: F64) {
   for trial in [Trial.of_old_order(network, 0.001), Trial.of_new_order(network, 0.001)] {
     flows = trial.solution.flows
     var surplus = network.junctions.map(junction => junction.power)
@@ -12,7 +11,7 @@ test "in either order, the flows balance at each junction and around each loop" 
       surplus[line.to] += flows[i]
     }
 
-    for junction in trial.order { expect surplus[junction].is_near(0.0, 1e-9) }
+    for junction in trial.order { expect surplus[junction].is_near(0.0, max_surplus) }
 
     // Spread the angles out from the references. Every route has to give the same one.
     var angles: List<F64?> =
@@ -31,16 +30,23 @@ test "in either order, the flows balance at each junction and around each loop" 
     }
 
     for i, line in network.lines {
-      expect (try angles[line.from]).is_near(
-        (try angles[line.to]) + flows[i] * line.reactance,
-        1e-9,
-      )
+      (some(from), some(to)) = (angles[line.from], angles[line.to]) else panic("all were reached")
+      expect from.is_near(to + flows[i] * line.reactance, max_angle_error)
     }
   }
 }
 
+test "in either order, the flows balance at each junction and around each loop" (seed: u32) {
+  expect_kirchhoffs_laws(random_network(seed), 1e-9, 1e-9)
+}
+
+// An angle can reach 100,000 here, and its rounding error is divided by reactances of 0.00001.
+test "so they do with capacitors, bus ties and marked references" (seed: u32) {
+  expect_kirchhoffs_laws(realistic_network(seed), 1e-4, 1e-9)
+}
+
 test "the old order goes by the connections at the start" (seed: u32) {
-  network = random_network(seed)
+  network = network_of_either_kind(seed)
   model = Model(network)
   expect Trial.of_old_order(network, 0.001).order
     == model.left().sorted_by(junction => model.neighbors(junction).size)
