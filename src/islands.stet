@@ -33,6 +33,7 @@ pub spec fn picks_one_per_island(chosen: [Size], lines: [Line]) -> Bool {
 fn first_junctions(junction_count: Size, lines: [Line]) -> List<Size> {
   proved require are_in_range(lines, junction_count)
   claim result.size == junction_count and picks_one_per_island(result, lines)
+  claim every junction, first in result { first <= junction }
 
   var islands = graph.UnionFind.new()
   for at, line in lines {
@@ -61,7 +62,8 @@ pub fn references(is_marked: [Bool], lines: [Line]) -> List<Size> {
 
   claim if succeeds {
     every junction, marked in is_marked {
-      if marked { result[junction] == junction }
+      (if marked { result[junction] == junction })
+        and (is_marked[result[junction]] or result[junction] <= junction)
     }
   }
 
@@ -69,7 +71,7 @@ pub fn references(is_marked: [Bool], lines: [Line]) -> List<Size> {
   var marked_in: List<Size?> = List.filled(is_marked.size, none)
   for junction, first in firsts {
     invariant every island, mark in marked_in {
-      if mark is some(j) { j < junction and firsts[j] == island }
+      if mark is some(j) { j < junction and firsts[j] == island and is_marked[j] }
     }
 
     invariant every j in 0..junction {

@@ -18,9 +18,18 @@ pub type Network {
   claim @references.size == @is_reference.size and every junction, reference in @references {
     @is_reference[junction] == (reference == junction)
   }
+  // It's the junction that's marked, or else the island's first.
+  claim @references.size == @junctions.size and every junction, reference in @references {
+    reference < @junctions.size
+      and (if @junctions[junction].is_marked_reference { reference == junction })
+      and (@junctions[reference].is_marked_reference or reference <= junction)
+  }
 
 pub fn Network.new(take junctions: List<Junction>, take lines: List<Line>) -> Network {
   require lines.all(line => line.from < junctions.size and line.to < junctions.size)
+  claim if succeeds {
+    identical(result.junctions, old junctions) and identical(result.lines, old lines)
+  }
 
   references = islands.references(junctions.map(junction => junction.is_marked_reference), lines)
   is_reference = List.filled_by(junctions.size, junction => references[junction] == junction)
