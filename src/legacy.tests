@@ -70,6 +70,17 @@ test "a pivot that's only rounding error counts as 0" {
   expect Legacy.solve([true, false], lines, [0.0, 1.0], [1]) fails :zero_pivot(1)
 }
 
+test "a pivot counts as 0 up to 1e-14 of the junction's susceptances" {
+  // The susceptances add up to 2, and the pivot is about `gap`.
+  (gap, is_zero) = each((1.8e-14, true), (2.2e-14, false))
+  lines = [1.0, -1.0 - gap].map(reactance => Line { from: 0, to: 1, reactance })
+  if is_zero {
+    expect Legacy.solve([true, false], lines, [0.0, 1.0], [1]) fails :zero_pivot(1)
+  } else {
+    expect Legacy.solve([true, false], lines, [0.0, 1.0], [1]) succeeds
+  }
+}
+
 test "numbers too large to hold are reported" {
   (reactance, power) = each((1e-320, 1.0), (1e300, 1e300))
   lines = [Line { from: 0, to: 1, reactance }]

@@ -1,5 +1,6 @@
 // These tests run the real main, and the real C module, on a simulated machine.
 import server/scenarios { CommandResult, check_all_or_nothing, read_file, run_command, write_file }
+import ./legacy { Legacy, Solution }
 import ./samples { file_of, network_that_suits_the_old_order }
 
 const valley: [u8] = embed "../examples/valley.txt"
@@ -112,12 +113,40 @@ test "flows that agree but don't balance get no verdict, unless the tolerance al
   })
 }
 
+// `answer_next` stands in for a bug in the C module.
+test "if the C module fails a check, it exits with 3 and saves nothing" with scenarios {
+  with_network("junction a 0\njunction b -1\nline a b 1", () => {
+    Legacy.order_by_connections.answer_next([0])
+    expect run_command("net --save order")
+      == refusal(3, "bug: the C module and the command disagree on what an order holds")
+
+    Legacy.solve.answer_next(Solution { extra_terms: 1, operations: 1, flows: [1.0] })
+    expect run_command("net --save order")
+      == refusal(3, "bug: 0 extra terms were predicted, but the solver counted 1")
+    expect read_file("order") == none
+  })
+}
+
 test "it exits with 2 for a bad file or option" with scenarios {
   with_network("junction a 0\nline a b 1", () => {
     expect run_command("net") == refusal(2, "net:2: there's no junction named b")
     expect run_command("absent") == refusal(2, "absent: no such file or folder")
     expect run_command("net --tolerance -1")
       == refusal(2, "--tolerance: can't be negative (see --help)")
+  })
+}
+
+test "each mistake in a file is explained" with scenarios {
+  (statement, message) = each(
+    ("line a b 1,5", "1,5 isn't a number, or is too large"),
+    ("line a b 0", "a line's reactance can't be 0"),
+    ("junction a 1", "there's already a junction named a"),
+    ("line a a 1", "a line can't join a to itself"),
+    ("junction c 0 reference\nline a c 1", "c is in the same island as the reference a"),
+  )
+
+  with_network("junction a 0 reference\n{statement}\njunction b 1", () => {
+    expect run_command("net") == refusal(2, "net:2: {message}")
   })
 }
 
@@ -131,6 +160,14 @@ test "a name can't send control characters to the terminal" with scenarios {
   with_network(valley.utf8_lossy().replace("Market", "\x1b[2JMarket"), () => {
     report = run_command("net").stdout
     expect report.contains("Market") and not report.has(0x1b)
+  })
+}
+
+test "nor can it in the list of flows, or in the reason that the new order fails" with scenarios {
+  network = "{chain}\nline hub a -1".replace(" a ", " \x1b[2Ja ")
+  with_network(network, () => {
+    report = run_command("net --flows").stdout
+    expect report.count("[2Ja") == 4 and not report.has(0x1b)
   })
 }
 
