@@ -199,8 +199,9 @@ pub fn order(network: Network) -> List<Size> {
       order.count_of(j) + Int(remainder.has(j)) == Int(not is_reference)
     }
 
+    // The sets keep up with the definition, so a choice that's right for them is right for it.
     invariant are_current(remainder.connections, network, order)
-    invariant is_minimum_degree(network, order)
+      and is_minimum_degree(network, order)
 
     spec before = remainder
     junction = remainder.eliminate_next() else return order

@@ -24,7 +24,6 @@ pub fn extra_terms(network: Network, order: [Size]) -> Size {
   var extra: Size = 0
   proof turns_are_places(network, order)
   for step, junction in order {
-    invariant reached_by.size == connections.size
     invariant is_tree(network, order, parents, step) and are_marked(order, reached_by, step)
     invariant extra
       == range_list(0, step).sum(done => extra_terms_with_earlier(network, order, done))
@@ -32,12 +31,12 @@ pub fn extra_terms(network: Network, order: [Size]) -> Size {
     reached_by[junction] = junction
     spec before = extra
     prove turn(order, junction) == step
-    prove every other in order[..step] { reached_by[other] != junction }
-    prove found(network, order[..step], reached_by, junction) == 0
     neighbors = connections[junction]
     for neighbor in neighbors {
       invariant reached_by.size == connections.size and reached_by[junction] == junction
       invariant is_tree(network, order, parents, step) and are_marked(order, reached_by, step + 1)
+
+      // Every walk so far has gone all the way up to `junction`.
       invariant are_walked(network, order, parents, reached_by, junction, junction)
       invariant extra == before + found(network, order[..step], reached_by, junction)
       invariant every start, mark in reached_by {

@@ -31,17 +31,9 @@ proof fn size_counts_members(members: Set<Size>, limit: Size) {
 
   listed = range_list(0, limit).filter(j => members.has(j))
   keys = members.keys()
-  prove keys.size == members.size
-  prove listed.size == range_list(0, limit).count(j => members.has(j))
-  prove keys.all_distinct(k => Int(k))
   prove listed.all_distinct(k => k)
-  prove every k in keys { listed.has(k) } by {
-    prove members.has(k)
-    prove range_list(0, limit)[k] == k
-    prove range_list(0, limit).has(k)
-  }
+  prove every k in keys { listed.has(k) } by { prove range_list(0, limit)[k] == k }
 
-  prove every k in listed { keys.has(k) }
   pigeonhole(keys, k => Int(k), listed)
   pigeonhole(listed, k => Size(k), keys)
 }

@@ -28,12 +28,6 @@ proof fn turns_are_places(network: Network, order: [Size]) {
   prove every step, junction in order { turn(order, junction) == step } by {
     if turn(order, junction) < step { count_of_repeated(order, turn(order, junction), step) }
   }
-
-  prove every junction, is_reference in network.is_reference {
-    is_reference == (turn(order, junction) == order.size)
-  } by {
-    count_of_positive(order, Size(junction))
-  }
 }
 
 // Only two different junctions that are still there can be connected.
@@ -43,10 +37,7 @@ proof fn connected_remain(network: Network, order: [Size], step: Int, a: Int, b:
   claim a != b and step <= turn(order, a) < order.size and step <= turn(order, b) < order.size
   decreases step
 
-  if step == 0 {
-    turns_are_places(network, order)
-  } else {
-    next_step(network, order, step - 1, a, b)
+  if step > 0 {
     if are_connected(network, order[..step - 1], a, b) {
       connected_remain(network, order, step - 1, a, b)
     } else {
@@ -56,20 +47,6 @@ proof fn connected_remain(network: Network, order: [Size], step: Int, a: Int, b:
   }
 }
 
-// The definition of are_connected, by position in one order.
-proof fn next_step(network: Network, order: [Size], step: Int, a: Int, b: Int) {
-  require 0 <= step < order.size
-  claim are_connected(network, order[..step + 1], a, b)
-    == (a != order[step]
-      and b != order[step]
-      and a != b
-      and (are_connected(network, order[..step], a, b)
-        or (are_connected(network, order[..step], order[step], a)
-          and are_connected(network, order[..step], order[step], b))))
-
-  prove identical(order[..step + 1][..step], order[..step])
-}
-
 // A connection lasts until one of its junctions goes.
 proof fn connection_lasts(network: Network, order: [Size], from: Int, to: Int, a: Int, b: Int) {
   require 0 <= from <= to <= turn(order, a) < turn(order, b)
@@ -77,10 +54,7 @@ proof fn connection_lasts(network: Network, order: [Size], from: Int, to: Int, a
   claim are_connected(network, order[..to], a, b)
   decreases to
 
-  if from < to {
-    connection_lasts(network, order, from, to - 1, a, b)
-    next_step(network, order, to - 1, a, b)
-  }
+  if from < to { connection_lasts(network, order, from, to - 1, a, b) }
 }
 
 proof fn meets_later(network: Network, order: [Size], a: Int, b: Int) {
@@ -104,7 +78,6 @@ proof fn neighbors_meet(network: Network, order: [Size], common: Int, a: Int, b:
   claim meets(network, order, a, b)
 
   meets_later(network, order, common, a)
-  next_step(network, order, turn(order, common), a, b)
   connection_lasts(network, order, turn(order, common) + 1, turn(order, a), a, b)
 }
 
@@ -119,12 +92,10 @@ proof fn connection_has_cause(network: Network, order: [Size], step: Int, a: Int
   decreases step
 
   if step > 0 {
-    next_step(network, order, step - 1, a, b)
     if are_connected(network, order[..step - 1], a, b) {
       connection_has_cause(network, order, step - 1, a, b)
     } else {
       turns_are_places(network, order)
-      prove meets(network, order, order[step - 1], a) and meets(network, order, order[step - 1], b)
     }
   }
 }
@@ -134,8 +105,6 @@ proof fn extra_if_met(network: Network, order: [Size], a: Int, b: Int) {
   claim is_extra_term(network, order, a, b)
     == (meets(network, order, a, b) and not network.links(b, a))
 
-  prove network.links(a, b) == network.links(b, a)
-  prove meets(network, order, a, b) == are_connected(network, order[..turn(order, a)], a, b)
   prove every step in 0..=order.size {
     if are_connected(network, order[..step], a, b) { meets(network, order, a, b) }
   } by {
@@ -216,7 +185,6 @@ proof fn walk_passes_neighbors(
 
   meets_later(network, order, from, to)
   if parents[from] is some(parent) and parent != to {
-    meets_later(network, order, from, parent)
     neighbors_meet(network, order, from, parent, to)
     walk_passes_neighbors(network, order, parents, reached_by, junction, parent, to)
   }
@@ -249,7 +217,6 @@ proof fn walks_miss_nothing(
   if order.first_where(
     common => meets(network, order, common, other) and meets(network, order, common, junction)
   ) is some(common) {
-    meets_later(network, order, common, other)
     walks_miss_nothing(network, order, parents, reached_by, junction, common)
     walk_passes_neighbors(network, order, parents, reached_by, junction, common, other)
   }
@@ -276,11 +243,9 @@ proof fn turn_ends(
     == extra_terms_with_earlier(network, order, step)
 
   junction = order[step]
-  turns_are_places(network, order)
   prove every other, mark in reached_by {
     if meets(network, order, other, junction) { mark == junction and other != junction }
   } by {
-    meets_later(network, order, other, junction)
     walks_miss_nothing(network, order, parents, reached_by, junction, Size(other))
   }
 
@@ -315,7 +280,6 @@ proof fn walk_goes_on(network: Network, order: [Size], parents: [Size?], junctio
 
   meets_later(network, order, at, junction)
   if parents[at] is some(parent) and parent != junction {
-    meets_later(network, order, at, parent)
     neighbors_meet(network, order, at, parent, junction)
   }
 }
@@ -334,13 +298,4 @@ proof fn mark_is_found(
     == found(network, order[..step], reached_by, junction) + Int(not network.links(junction, at))
 
   turns_are_places(network, order)
-  after = reached_by.with_item_at(at, some(junction))
-  count_differs_at(
-    order[..step],
-    turn(order, at),
-    other => other < after.size and after[other] == junction and not network.links(junction, other),
-    other => other < reached_by.size
-      and reached_by[other] == junction
-      and not network.links(junction, other),
-  )
 }
