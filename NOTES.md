@@ -6,7 +6,7 @@
 - **What tolerance?** The spec gives none. It's 0.001 MW on every line, unless the user sets
   another. Rounding alone moves a flow by 0.00004 MW in a grid of 360,000 junctions.
 - **How well must the flows balance?** The spec only compares the two orders, but rounding can spoil
-  both alike when reactances differ by ten or more powers of ten. So an order counts as failing if it
+  both alike when reactances differ by about ten powers of ten. So an order counts as failing if it
   leaves a junction out of balance by more than 0.001 MW, or the tolerance if that's larger.
 - **What does adopting an order do?** The old module keeps no order between runs. So the command
   says which order to use, and saves it if asked.

@@ -27,15 +27,16 @@ the solver's multiplications and divisions, in elimination and substitution.
 
 | Option | What it does |
 |-|-|
-| `--tolerance MW` | Sets how far a line's two flows may be apart. The default is 0.001. |
+| `--tolerance MW` | Sets how far a line's two flows may be apart. The default is 0.001. A larger one also lets a junction be that far out of balance. |
 | `--flows` | Lists every line's flow in both orders, in MW, and the difference. |
 | `--save FILE` | Writes the order to use, new or old, with one junction's name on each line. |
 
 It exits with 0 if the new order is adopted, 1 if the old one is kept, 2 for a bad file or option,
 and 3 if it couldn't finish, as when the old order can't solve the network.
 
-Most of the time goes to solving in the old order. A grid of 90,000 junctions takes a few seconds,
-and one of 360,000 about twenty. A full square mesh of 90,000, the old order's bad case, takes minutes.
+Most of the time goes to solving in the old order, and depends on the network's shape. The lattice of
+90,000 junctions in test/large.sh takes about ten seconds, and the same with 360,000 about six
+minutes. A full square mesh of 90,000, the old order's bad case, takes minutes.
 
 ## The network file
 
@@ -48,24 +49,45 @@ line Dam Mill  0.04            # from, to, and reactance
 This is a DC load flow. Each island has one reference, which makes up its balance: the junction
 that's marked, or else its first. Lines may be parallel, and a reactance may be negative, but not 0.
 
+If reactances differ by about ten powers of ten, rounding can leave the flows out of balance, and
+that order then fails. Join the two ends of a near-zero line into one junction, or raise `--tolerance`.
+
 ## How far you can trust it
 
-**Proved,** for every network on which the command reaches a verdict:
-- Every island has exactly one reference.
+**Proved,** for every network on which the command reaches a verdict. What "connected" and "extra
+term" mean is defined in src/elimination.stet, from the network's lines alone.
+- Every island has exactly one reference: the junction that's marked, or else its first.
 - The new order has every junction exactly once, apart from the references, which it never has.
-- Each step of the new ordering picks a junction with the fewest connections then, and eliminating
-  it connects exactly its neighbors to each other.
-- The new order is adopted exactly when the solver reports no more extra terms for it, and a flow
-  within the tolerance on every line. Otherwise the old order is chosen.
+- Each junction in the new order has the fewest connections of those left at its turn, counting the
+  ones that earlier steps added. A tie goes to the one that's earlier in the file.
+- For any order, the prediction is exactly the number of pairs that elimination connects and no
+  line does.
+- The old order is the one that the C module gave for this network. Each order's results are the
+  solver's answer for that order, with this network's lines and powers.
+- The new order is adopted exactly when it solves the network, adds no more extra terms, and has a
+  flow within the tolerance of the old order's on every line. Otherwise the old order is chosen. So
+  the chosen order never adds more terms than the old one.
+- The exit code is 0 if the new order is adopted, and 1 if the old one is kept.
+- The text that `--save` is given to write has just the chosen order's names, in that order. It's
+  only written after the system has said that the file isn't the network, and nothing else
+  writes a file.
 
-**Checked on every run,** since nothing is proved about the C. If either fails, nothing is adopted:
+The proofs start from the network as it was read, and stop at the C module, at the call that writes
+the file, and at the report. They don't say that a verdict is always reached.
+
+**Checked on every run,** since nothing is proved about the C. If one fails, nothing is adopted:
 - The old order has every junction exactly once, apart from the references.
-- For each order, the predicted extra terms equal those that the solver counts as it stores them.
-  The prediction uses another method, and shares no code with the solver.
+- For each order, the solver stores exactly as many extra terms as were predicted. The two use
+  different methods, and share no code.
+- For each order, the flows balance at every junction but the references, to within 0.001 MW, or the
+  tolerance if that's larger.
 
 **Only tested:**
-- That those checks pass. The prediction and the solver's counts of terms and operations match a
-  plain model, on random networks in random orders and on every way to connect five junctions.
-- That the flows are right. They're tested against Kirchhoff's two laws.
-- Each ordering's exact sequence, ties included.
-- Reading the file, wording the report and saving the chosen order.
+- That the first two checks pass. The solver's counts of terms and operations match a plain model, on
+  random networks in random orders and on every way to connect five junctions.
+- That the flows are right. They're tested against Kirchhoff's two laws, on random networks that
+  include series capacitors, marked references and reactances from 0.00001 to 10.
+- That the old order goes by the connections at the start, ties included.
+- That the C has no memory errors, leaks or undefined behavior. test/sanitize.sh runs it under the
+  sanitizers on 20,000 random networks, with bad orders, extreme numbers and failing allocations.
+- Reading the file, wording the report and writing the saved file.
