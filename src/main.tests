@@ -233,3 +233,13 @@ test "whatever fails, the saved order is the last one or the new one" with scena
     check_all_or_nothing("net --save order")
   })
 }
+
+test "a file whose lines end in CR is read whole, even after a comment" with scenarios {
+  with_network(
+    "junction Dam 0 reference  # the slack\rjunction Mill -65\rline Dam Mill 0.04\r",
+    () => {
+      expect run_command("net --save order").stdout.starts_with("2 junctions, 1 line, 1 island\n")
+      expect read_file("order") == "Mill\n"
+    },
+  )
+}
