@@ -29,6 +29,7 @@
 - A reference's own power is ignored.
 - A flow is positive from a line's first junction to its second.
 - Names are case-sensitive words. A word that begins with # starts a comment.
+- A statement or a comment ends at LF, CR LF, CR, or Unicode's NEL, line or paragraph separator.
 - Statements may come in any order, so a line may come before its junctions.
 - A file is refused if it has no junctions, a name used twice, a line from a junction to itself, or
   two marked references in one island.

@@ -58,10 +58,20 @@ fn NamedLine.resolve(self, positions: Map<Text, Size>) -> Line {
   Line { from, to, reactance: @reactance }
 }
 
+// A comment runs to the end of its line, so a newline that wasn't known would hide statements.
+fn with_lf_endings(text: Str) -> Text {
+  var converted = text.replace("\r\n", "\n")
+  for newline in ["\r", "\u{85}", "\u{2028}", "\u{2029}"] {
+    converted = converted.replace(newline, "\n")
+  }
+
+  converted
+}
+
 pub fn parse(text: Str) -> Network {
   var junctions = List<Junction>(), declared_on = List<Int>(), positions = Map<Text, Size>()
   var named_lines = List<(Int, NamedLine)>()
-  for index, statement in text.lines() {
+  for index, statement in with_lf_endings(text).lines() {
     line_number = index + 1
     parsed = parse_statement(statement) catch problem { fail BadFile { line_number, problem } }
     match take parsed {
