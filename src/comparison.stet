@@ -26,17 +26,22 @@ pub type Comparison {
 }
   claim if @challenge is :solved(new_trial, verdict) {
     (verdict == :adopted) == is_no_worse(new_trial.solution, @old_trial.solution, @tolerance)
+      and (verdict != :flows_differ) == agrees(new_trial.solution, @old_trial.solution, @tolerance)
   }
 
-pub spec fn is_no_worse(candidate: Solution, standard: Solution, tolerance: F64) -> Bool {
-  candidate.extra_terms <= standard.extra_terms
-    and candidate.flows.size == standard.flows.size
+pub spec fn agrees(candidate: Solution, standard: Solution, tolerance: F64) -> Bool {
+  candidate.flows.size == standard.flows.size
     and every line, flow in candidate.flows { (flow - standard.flows[line]).abs() <= tolerance }
+}
+
+pub spec fn is_no_worse(candidate: Solution, standard: Solution, tolerance: F64) -> Bool {
+  candidate.extra_terms <= standard.extra_terms and agrees(candidate, standard, tolerance)
 }
 
 fn judge(by_old: Solution, by_new: Solution, tolerance: Tolerance) -> Verdict {
   require by_old.flows.size == by_new.flows.size
   claim (result == :adopted) == is_no_worse(by_new, by_old, tolerance)
+  claim (result != :flows_differ) == agrees(by_new, by_old, tolerance)
 
   // This comes first, since it casts doubt on the old order's flows too.
   for line, flow in by_new.flows {
@@ -63,9 +68,11 @@ pub fn Comparison.new(network: Network, tolerance: Tolerance) -> Comparison {
       and new_trial.is_from_solver(network)
   }
 
-  // The new order is only written off if the solver failed.
-  claim if succeeds and result.challenge is :unsolved(_) {
-    has_solver_failed(network, max_imbalance(tolerance))
+  // The new order is only written off if the solver failed, and that never costs the verdict.
+  spec limit = if tolerance > 0.001 { tolerance } else { 0.001 }
+  claim if succeeds and result.challenge is :unsolved(_) { has_solver_failed(network, limit) }
+  claim if fails Unsolved(_) {
+    Trial.of_old_order failed _ and has_solver_failed(network, limit)
   }
 
   // The order to use is complete, and never adds more terms than the one that the analysts had.
@@ -76,7 +83,6 @@ pub fn Comparison.new(network: Network, tolerance: Tolerance) -> Comparison {
   }
 
   // No flows that are out of balance are ever shown, or used to judge an order.
-  spec limit = if tolerance > 0.001 { tolerance } else { 0.001 }
   claim if succeeds { is_balanced(network, result.old_trial.solution.flows, limit) }
   claim if succeeds and result.challenge is :solved(new_trial, _) {
     is_balanced(network, new_trial.solution.flows, limit)
