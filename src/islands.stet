@@ -29,6 +29,13 @@ pub spec fn picks_one_per_island(chosen: [Size], lines: [Line]) -> Bool {
     }
 }
 
+// Whether these are two junctions that can't be parted unless a line is cut.
+pub spec fn TwoReferences.are_in_one_island(self, junction_count: Int, lines: [Line]) -> Bool {
+  @first < @second < junction_count and every sides: List<Bool> {
+    if sides.size == junction_count and is_split(sides, lines) { sides[@first] == sides[@second] }
+  }
+}
+
 // Returns the first junction of each junction's island.
 fn first_junctions(junction_count: Size, lines: [Line]) -> List<Size> {
   proved require are_in_range(lines, junction_count)
@@ -65,6 +72,12 @@ pub fn references(is_marked: [Bool], lines: [Line]) -> List<Size> {
       (if marked { result[junction] == junction })
         and (is_marked[result[junction]] or result[junction] <= junction)
     }
+  }
+
+  claim if fails TwoReferences(pair) {
+    pair.are_in_one_island(is_marked.size, lines)
+      and is_marked[pair.first]
+      and is_marked[pair.second]
   }
 
   firsts = first_junctions(is_marked.size, lines)

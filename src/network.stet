@@ -31,6 +31,14 @@ pub fn Network.new(take junctions: List<Junction>, take lines: List<Line>) -> Ne
     identical(result.junctions, old junctions) and identical(result.lines, old lines)
   }
 
+  // The only network that's refused is one with two marked junctions in the same island.
+  claim if fails {
+    fails islands.TwoReferences(pair)
+      and pair.are_in_one_island((old junctions).size, old lines)
+      and (old junctions)[pair.first].is_marked_reference
+      and (old junctions)[pair.second].is_marked_reference
+  }
+
   references = islands.references(junctions.map(junction => junction.is_marked_reference), lines)
   is_reference = List.filled_by(junctions.size, junction => references[junction] == junction)
   Network { junctions, lines, is_reference, references: proof_only(references) }
