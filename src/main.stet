@@ -46,6 +46,14 @@ claim before save(file, _) {
 type Failure = bad_input(Text) | unfinished(Text)
 
 fn read_network(file: cli.File) -> Network {
+  claim before network_file.parse(parsed) {
+    last io.read_text(path, _) returned text and path == file.path() and parsed == text
+  }
+
+  claim if succeeds {
+    last network_file.parse returned network and identical(result, network)
+  }
+
   text = io.read_text(file.path()) catch e { fail Failure.bad_input("{e.unquoted()}") }
   network = network_file.parse(text) catch e {
     fail Failure.bad_input("{file}:{e.line_number}: {e.problem.message()}")
@@ -78,6 +86,10 @@ fn check_output(output: cli.File, input: cli.File) {
 }
 
 fn save(file: cli.File, text: Str) {
+  claim never uses files except [io.save_or_print]
+  claim before io.save_or_print(path, _) { path == some(file.path()) }
+  claim if succeeds { io.save_or_print returned _ }
+
   io.save_or_print(file.path(), add => add(text)) catch e {
     fail Failure.unfinished("the order wasn't saved: {e.unquoted()}")
   }
@@ -118,6 +130,10 @@ fn report_error(exit_code: u8, message: Str) -> u8 {
 }
 
 fn main() -> u8 {
+  claim before run(options) {
+    last cli.read<Options>(_, _, _, _, _) returned given and identical(options, given)
+  }
+
   claim (run returned true) == (result == 0 and run called)
   claim if run returned false { result == 1 }
   claim if run failed _ { result == 2 or result == 3 }
