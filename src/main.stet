@@ -134,6 +134,7 @@ fn main() -> u8 {
     last cli.read<Options>(_, _, _, _, _) returned given and identical(options, given)
   }
 
+  claim cli.read<Options> failed _ or run called
   claim (run returned true) == (result == 0 and run called)
   claim if run returned false { result == 1 }
   claim if run failed _ { result == 2 or result == 3 }
