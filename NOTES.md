@@ -10,6 +10,17 @@
   leaves a junction out of balance by more than 0.001 MW, or the tolerance if that's larger.
 - **What does adopting an order do?** The old module keeps no order between runs. So the command
   says which order to use, and saves it if asked.
+- **Should the new order be tried when the old one fails?** With negative reactances, it sometimes
+  solves a network on which the old one meets a zero pivot. The spec adopts it only if the flows
+  agree, and there are none to agree with, so the command exits with 3. It could go by balance alone.
+- **Should an island have to mark its reference?** If none is marked, its first junction makes up
+  the balance. So a load whose lines were left out of the file becomes an island of its own, and
+  only the count of islands shows it. The alternative is to refuse such a file.
+- **Should a loop whose reactances nearly cancel be refused?** Both orders can then agree on flows
+  that balance but are wrong. Catching that would take an estimate of the solver's error.
+- **Should a crash exit with 3?** If the C module's process is killed, the command saves nothing and
+  exits with 101. Catching that is possible, but the proof that 0 means adopted and 1 means kept
+  would then have to allow 3 for any run.
 
 ## Rules that must always hold
 1. An order has every junction exactly once, apart from each island's reference, which it never has.
@@ -39,4 +50,5 @@
   old one does, there's nothing to compare with, so nothing is adopted.
 - If the flows differ and the new order also adds more terms, the report gives the flows as the reason.
 - `--save` replaces its file all at once, before the report is printed. It leaves the file alone if
-  there's no verdict, and never overwrites the network.
+  there's no verdict, and never overwrites the network. If the report is redirected to the same
+  file, the report is lost.

@@ -32,7 +32,11 @@ the solver's multiplications and divisions, in elimination and substitution.
 | `--save FILE` | Writes the order to use, new or old, with one junction's name on each line. |
 
 It exits with 0 if the new order is adopted, 1 if the old one is kept, 2 for a bad file or option,
-and 3 if it couldn't finish, as when the old order can't solve the network.
+and 3 if it couldn't finish, as when the old order can't solve the network or a write fails. Any
+other code means that it was cut short: 101 if it or the C module crashed, as when the system kills
+the solver for lack of memory, 102 if the command itself ran out of memory, and 141 if the report's
+reader left, as `| head` does. The order is saved before the report is printed, so it may have been
+saved even then.
 
 Most of the time goes to solving in the old order, and depends on the network's shape. The lattice of
 90,000 junctions in test/large.sh takes about ten seconds, and the same with 360,000 about six
@@ -51,6 +55,8 @@ that's marked, or else its first. Lines may be parallel, and a reactance may be 
 
 If reactances differ by about ten powers of ten, rounding can leave the flows out of balance, and
 that order then fails. Join the two ends of a near-zero line into one junction, or raise `--tolerance`.
+If the reactances around a loop nearly add up to 0, both orders can give the same wrong flows, which
+still balance. Nothing detects that.
 
 ## How far you can trust it
 
@@ -67,13 +73,17 @@ term" mean is defined in src/elimination.stet, from the network's lines alone.
 - The new order is adopted exactly when it solves the network, adds no more extra terms, and has a
   flow within the tolerance of the old order's on every line. Otherwise the old order is chosen. So
   the chosen order never adds more terms than the old one.
+- If both orders solve it, the verdict is that the flows differ exactly when some line's do.
+- The tolerance and the files are the ones on the command line, and the parser gets the whole file.
 - The exit code is 0 if the new order is adopted, and 1 if the old one is kept.
 - The text that `--save` is given to write has just the chosen order's names, in that order. It's
   only written after the system has said that the file isn't the network, and nothing else
-  writes a file.
+  writes a file. With `--save`, the exit code is 0 or 1 only if the save to that file succeeded.
 
-The proofs start from the network as it was read, and stop at the C module, at the call that writes
-the file, and at the report. They don't say that a verdict is always reached.
+The proofs start from the network as it was parsed, and stop at the C module, at the text that's
+handed to the file, and at the report. They don't say that a verdict is always reached. They do say
+that choosing the references fails only if two in one island are marked, and that the command doesn't
+give up just because the new order can't solve the network.
 
 **Checked on every run,** since nothing is proved about the C. If one fails, nothing is adopted:
 - The old order has every junction exactly once, apart from the references.
@@ -90,4 +100,4 @@ the file, and at the report. They don't say that a verdict is always reached.
 - That the old order goes by the connections at the start, ties included.
 - That the C has no memory errors, leaks or undefined behavior. test/sanitize.sh runs it under the
   sanitizers on 20,000 random networks, with bad orders, extreme numbers and failing allocations.
-- Reading the file, wording the report and writing the saved file.
+- Parsing the file, wording the report and writing the saved file.
