@@ -82,8 +82,8 @@ term" mean is defined in src/elimination.stet, from the network's lines alone.
 
 The proofs start from the network as it was parsed, and stop at the C module, at the text that's
 handed to the file, and at the report. They don't say that a verdict is always reached. They do say
-that choosing the references fails only if two in one island are marked, and that the command doesn't
-give up just because the new order can't solve the network.
+that choosing the references fails only if two in one island are marked, and that the comparison
+calls a network unsolvable only if the old order failed on it.
 
 **Checked on every run,** since nothing is proved about the C. If one fails, nothing is adopted:
 - The old order has every junction exactly once, apart from the references.
