@@ -48,6 +48,13 @@ test "the report has both orders' terms and operations, and the verdict" with sc
   })
 }
 
+test "ratings make no difference to a comparison" with scenarios {
+  with_network(chain, () => {
+    write_file("rated", chain.replace("line hub b 0.5", "line hub b 0.5 10"))
+    expect run_command("rated --flows") == run_command("net --flows")
+  })
+}
+
 test "the tolerance decides whether rounding counts as a difference" with scenarios {
   with_network(valley.utf8_lossy(), () => {
     usual = run_command("net")
@@ -140,6 +147,7 @@ test "each mistake in a file is explained" with scenarios {
   (statement, message) = each(
     ("line a b 1,5", "1,5 isn't a number, or is too large"),
     ("line a b 0", "a line's reactance can't be 0"),
+    ("line a b 1 0", "a line's rating has to be above 0"),
     ("junction a 1", "there's already a junction named a"),
     ("line a a 1", "a line can't join a to itself"),
     ("junction c 0 reference\nline a c 1", "c is in the same island as the reference a"),

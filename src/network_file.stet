@@ -1,17 +1,18 @@
 // Reads a network from text, which has these statements in any order, one on each line:
 //
 //   junction NAME POWER [reference]
-//   line FROM TO REACTANCE
+//   line FROM TO REACTANCE [RATING]
 //
 // A word that begins with # starts a comment.
 import ./islands
-import ./legacy { Line }
+import ./legacy { Line, Rating }
 import ./network { Junction, Network }
 
 pub type Problem =
   | not_a_statement
   | not_a_number(Text)
   | zero_reactance
+  | rating_not_positive
   | repeated_junction(Text)
   | unknown_junction(Text)
   | line_to_itself(Text)
@@ -19,9 +20,11 @@ pub type Problem =
 
 pub fn Problem.message(self) -> Text {
   match self {
-    :not_a_statement => "expected `junction NAME POWER [reference]` or `line FROM TO REACTANCE`"
+    :not_a_statement =>
+      "expected `junction NAME POWER [reference]` or `line FROM TO REACTANCE [RATING]`"
     :not_a_number(word) => "{word} isn't a number, or is too large"
     :zero_reactance => "a line's reactance can't be 0"
+    :rating_not_positive => "a line's rating has to be above 0"
     :repeated_junction(name) => "there's already a junction named {name}"
     :unknown_junction(name) => "there's no junction named {name}"
     :line_to_itself(name) => "a line can't join {name} to itself"
@@ -31,10 +34,14 @@ pub fn Problem.message(self) -> Text {
 
 pub data BadFile { line_number: Int, problem: Problem }
 
-type NamedLine { from: Text, to: Text, reactance: F64 }
+type NamedLine { from: Text, to: Text, reactance: F64, rating: Rating? = none }
 type Statement = blank | junction(Junction) | line(NamedLine)
 
 fn parse_number(word: Str) -> F64 { word.to_float() else fail Problem.not_a_number(word) }
+
+fn parse_rating(word: Str) -> Rating {
+  Rating.of(parse_number(word)) else fail Problem.rating_not_positive
+}
 
 fn parse_statement(text: Str) -> Statement {
   words = text.words().list()
@@ -46,6 +53,12 @@ fn parse_statement(text: Str) -> Statement {
       :junction(Junction { name, power: parse_number(power), is_marked_reference: true })
     ["line", from, to, reactance] =>
       :line(NamedLine { from, to, reactance: parse_number(reactance) })
+    ["line", from, to, reactance, rating] => :line(NamedLine {
+      from,
+      to,
+      reactance: parse_number(reactance),
+      rating: parse_rating(rating),
+    })
     else => fail Problem.not_a_statement
   }
 }
@@ -55,7 +68,7 @@ fn NamedLine.resolve(self, positions: Map<Text, Size>) -> Line {
   to = positions.get(@to) else fail Problem.unknown_junction(@to)
   if from == to { fail Problem.line_to_itself(@from) }
   if @reactance == 0.0 { fail Problem.zero_reactance }
-  Line { from, to, reactance: @reactance }
+  Line { from, to, reactance: @reactance, rating: @rating }
 }
 
 // A comment runs to the end of its line, so a newline that wasn't known would hide statements.

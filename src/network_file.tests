@@ -13,6 +13,11 @@ test "a file can have comments, blank lines, CR LF, and a line before its juncti
   expect network.is_reference == [false, true]
 }
 
+test "a line may end in a rating" {
+  network = parse("junction a 0\njunction b 1\nline a b 0.04 120 # summer\nline a b 0.04 # 120")
+  expect network.lines.map(line => line.rating) == [120.0, none]
+}
+
 test "a network reads back as it was written" (seed: u32) {
   network = network_of_either_kind(seed)
   parsed = parse(file_of(network))
@@ -60,7 +65,10 @@ expect problem_with("junction c 1 reference") == none
 expect problem_with("bus c 1") == :not_a_statement
 expect problem_with("junction c") == :not_a_statement
 expect problem_with("junction c 1 slack") == :not_a_statement
-expect problem_with("line a b 1 2") == :not_a_statement
+expect problem_with("line a b 1 2") == none
+expect problem_with("line a b 1 2 3") == :not_a_statement
+expect problem_with("line a b 1 {each("0", "-0.0", "-5")}") == :rating_not_positive
+expect problem_with("line a b 1 inf") == :not_a_number("inf")
 expect problem_with("junction c nan") == :not_a_number("nan")
 expect problem_with("line a b 1e999") == :not_a_number("1e999")
 expect problem_with("line a b -0.0") == :zero_reactance

@@ -1,6 +1,6 @@
 // Networks for the other modules' tests.
 import random
-import ./legacy { Line }
+import ./legacy { Line, Rating }
 import ./network { Junction, Network }
 
 // Junction 0 is a reference, unless the network is empty.
@@ -25,7 +25,8 @@ pub fn random_network(seed: u32) -> Network {
 }
 
 // The same shapes, with a real network's numbers. Reactances run from a bus tie's 0.00001 to 10,
-// powers go up to 1,000 MW either way, and most islands have a marked reference.
+// powers go up to 1,000 MW either way, half the lines are rated, and most islands have a marked
+// reference.
 pub fn realistic_network(seed: u32) -> Network {
   shape = random_network(seed)
   var rng = random.new(~seed), junction_count = shape.junctions.size, lines = List<Line>()
@@ -51,6 +52,10 @@ pub fn realistic_network(seed: u32) -> Network {
     if not is_first or rng.below(4) == 0 { continue }
     island = island_of(first, lines).keys()
     junctions[island[rng.below(island.size)]].is_marked_reference = true
+  }
+
+  for edit line in lines {
+    if rng.below(2) == 0 { line.rating = Rating(1.0 + 2000.0 * rng.float()) }
   }
 
   Network(junctions, lines)
@@ -97,6 +102,10 @@ pub fn file_of(network: Network) -> Text {
     text.add("junction {junction.name} {junction.power}{mark}\n")
   }
 
-  for line in network.lines { text.add("line j{line.from} j{line.to} {line.reactance}\n") }
+  for line in network.lines {
+    rating = if line.rating is some(limit) { " {limit}" } else { "" }
+    text.add("line j{line.from} j{line.to} {line.reactance}{rating}\n")
+  }
+
   text
 }
