@@ -46,6 +46,12 @@ pub fn Network.new(take junctions: List<Junction>, take lines: List<Line>) -> Ne
 
 pub fn Network.island_count(self) -> Size { @is_reference.count(is_reference => is_reference) }
 
+pub fn Network.positions_by_name(self) -> Map<Text, Size> {
+  var positions = Map<Text, Size>()
+  for position, junction in @junctions { positions[junction.name] = position }
+  positions
+}
+
 // Whether each connection joins two different junctions, and is listed at both.
 pub spec fn is_symmetric(connections: [Set<Size>]) -> Bool {
   every junction, others in connections {

@@ -1,5 +1,4 @@
-import random
-import ./samples { file_of, network_of_either_kind }
+import ./samples { file_of, network_of_either_kind, with_any_layout }
 
 test "a file can have comments, blank lines, CR LF, and a line before its junctions" {
   network = parse(
@@ -22,19 +21,6 @@ test "a network reads back as it was written" (seed: u32) {
   network = network_of_either_kind(seed)
   parsed = parse(file_of(network))
   expect parsed.junctions == network.junctions and parsed.lines == network.lines
-}
-
-const newlines: List<Text> = ["\n", "\r\n", "\r", "\u{85}", "\u{2028}", "\u{2029}"]
-
-// Gives each line of `file` any of Unicode's newlines, and half of them a comment.
-fn with_any_layout(file: Str, seed: u32) -> Text {
-  var rng = random.new(seed), text = ""
-  for statement in file.lines() {
-    comment = if rng.below(2) == 0 { " # line j0 j1 1" } else { "" }
-    text.add("{statement}{comment}{newlines[rng.below(newlines.size)]}")
-  }
-
-  text
 }
 
 test "no statement is lost or added, whatever the comments and line endings" (seed: u32) {

@@ -109,3 +109,23 @@ pub fn file_of(network: Network) -> Text {
 
   text
 }
+
+const newlines: List<Text> = ["\n", "\r\n", "\r", "\u{85}", "\u{2028}", "\u{2029}"]
+
+// Gives each line of `file` any of Unicode's newlines, and half of them a comment.
+pub fn with_any_layout(file: Str, seed: u32) -> Text {
+  var rng = random.new(seed), text = ""
+  for statement in file.lines() {
+    comment = if rng.below(2) == 0 { " # line j0 j1 1" } else { "" }
+    text.add("{statement}{comment}{newlines[rng.below(newlines.size)]}")
+  }
+
+  text
+}
+
+pub fn random_order(network: Network, seed: u32) -> List<Size> {
+  var order = List.filled_by(network.junctions.size, i => Size(i)), rng = random.new(seed)
+  order.retain(junction => not network.is_reference[junction])
+  rng.shuffle(edit order)
+  order
+}

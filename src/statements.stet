@@ -10,6 +10,9 @@ pub type Problem =
   | unknown_junction(Text)
   | line_to_itself(Text)
   | second_reference(Text, first: Text)
+  // In an order.
+  | not_one_name
+  | listed_twice(Text)
 
 pub fn Problem.message(self) -> Text {
   match self {
@@ -22,6 +25,8 @@ pub fn Problem.message(self) -> Text {
     :unknown_junction(name) => "there's no junction named {name}"
     :line_to_itself(name) => "a line can't join {name} to itself"
     :second_reference(name, first) => "{name} is in the same island as the reference {first}"
+    :not_one_name => "expected one junction's name"
+    :listed_twice(name) => "{name} is already in the order"
   }
 }
 

@@ -1,0 +1,26 @@
+// Reads an order back from text, which has one junction's name on each line.
+import ./network { Network }
+import ./statements { Problem }
+
+pub data MissingJunction { name: Text }
+
+// Leaves out any junction that has become a reference since the order was saved.
+pub fn parse(text: Str, network: Network) -> List<Size> {
+  positions = network.positions_by_name()
+  var order = List<Size>(), is_listed = List.filled(network.junctions.size, false)
+  statements.for_each(text, (_, words) => {
+    [name] = words else fail Problem.not_one_name
+    junction = positions.get(name) else fail Problem.unknown_junction(name)
+    if is_listed[junction] { fail Problem.listed_twice(name) }
+    is_listed[junction] = true
+    if not network.is_reference[junction] { order.push(junction) }
+  })
+
+  for junction, listed in is_listed {
+    if not listed and not network.is_reference[junction] {
+      fail MissingJunction { name: network.junctions[junction].name }
+    }
+  }
+
+  order
+}

@@ -1,0 +1,33 @@
+import ./report
+import ./samples { network_of, network_of_either_kind, random_order, with_any_layout }
+import ./statements { BadFile }
+
+// The references are j0 and j3.
+fn two_islands() -> Network { network_of(5, [(0, 1), (1, 2), (3, 4)]) }
+
+test "an order reads back as it was saved, whatever the comments and line endings" (seed: u32) {
+  network = network_of_either_kind(seed)
+  order = random_order(network, seed)
+  saved = report.order_file(network, order)
+  expect parse(saved, network) == order and parse(with_any_layout(saved, seed), network) == order
+}
+
+test "references and blank lines are skipped" {
+  expect parse("j4\nj3\n\n  j2\nj0\nj1", two_islands()) == [4, 2, 1]
+  expect parse("", network_of(2, [])) == []
+}
+
+test "an unknown or repeated junction is refused, and so is a second word" {
+  (statement, problem) = each(
+    ("J1", Problem.unknown_junction("J1")),
+    ("j4", Problem.listed_twice("j4")),
+    ("j0", Problem.listed_twice("j0")),
+    ("j1 j2", Problem.not_one_name),
+  )
+
+  expect parse("j0\nj4\n{statement}\n", two_islands()) fails BadFile { line_number: 3, problem }
+}
+
+test "the first junction that's missing is named" {
+  expect parse(each("j1", "j1\nj4\nj3"), two_islands()) fails MissingJunction { name: "j2" }
+}
