@@ -11,7 +11,7 @@ pub type Tolerance = F64 where it >= 0.0, "can't be negative"
 
 // How far out of balance a junction may be, in MW. Rounding always leaves a little, so asking that
 // the two orders agree more closely than a kilowatt doesn't tighten this.
-fn max_imbalance(tolerance: Tolerance) -> F64 {
+pub fn max_imbalance(tolerance: Tolerance) -> F64 {
   if tolerance > 0.001 { tolerance } else { 0.001 }
 }
 

@@ -9,7 +9,7 @@ pub type Network {
   pub readonly junctions: List<Junction>,
   pub readonly lines: List<Line>,
   pub readonly is_reference: List<Bool>,
-  references: ProofOnly<List<Size>>,  // Each junction's.
+  pub readonly references: List<Size>,  // Each junction's.
 }
   where is_reference.size == junctions.size,
     lines.all(line => line.from < junctions.size and line.to < junctions.size)
@@ -41,7 +41,7 @@ pub fn Network.new(take junctions: List<Junction>, take lines: List<Line>) -> Ne
 
   references = islands.references(junctions.map(junction => junction.is_marked_reference), lines)
   is_reference = List.filled_by(junctions.size, junction => references[junction] == junction)
-  Network { junctions, lines, is_reference, references: proof_only(references) }
+  Network { junctions, lines, is_reference, references }
 }
 
 pub fn Network.island_count(self) -> Size { @is_reference.count(is_reference => is_reference) }

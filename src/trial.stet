@@ -52,7 +52,7 @@ pub spec fn has_solver_failed(network: Network, max_imbalance: F64) -> Bool {
     }
 }
 
-fn Trial.run(network: Network, take order: List<Size>, max_imbalance: F64) -> Trial {
+pub fn Trial.run(network: Network, take order: List<Size>, max_imbalance: F64) -> Trial {
   proved require is_order(order, network.is_reference)
   claim if succeeds { result.order == old order and result.is_of(network) }
   claim if succeeds { result.is_from_solver(network) }
