@@ -1,7 +1,8 @@
 // grid-order [--tolerance MW] [--flows] [--save FILE] NETWORK
+// grid-order [--tolerance MW] [--flows] --order FILE NETWORK
 //
 // Solves a network in the old C module's order and in a minimum degree order, and says which to
-// use.
+// use. With --order, it studies the network in that order alone.
 import cli
 import io
 import system
@@ -10,19 +11,30 @@ import ./legacy
 import ./network { Network }
 import ./network_file
 import ./report
+import ./routes { Routes }
+import ./saved_order
+import ./statements { BadFile }
+import ./study
+import ./study_report
 import ./trial
 
 // Compares a minimum degree order for a network's equations with the old module's order.
 // Exits with 0 if the new order is adopted, and 1 if the old one is kept.
+// With --order, it solves in that order alone, and exits with 1 if anything is overloaded.
 data Options {
   network: cli.File,
-  tolerance: Tolerance = 0.001,  // how far a line's two flows may be apart
-  flows: Bool,                   // list every line's flow in both orders
-  save: cli.File?,               // write the order to use, with one junction on each line
-}
+  // how far a line's two flows may be apart, or a flow over its rating
+  tolerance: Tolerance = 0.001,
+  flows: Bool,       // list every line's flow
+  save: cli.File?,   // write the order to use, with one junction on each line
+  order: cli.File?,  // study the network in this saved order
+} where order is none or save is none, "--save can't be used with --order"
 
 Options is cli.Cli {
-  network as "NETWORK", tolerance as "--tolerance MW", save as "--save FILE"
+  network as "NETWORK",
+  tolerance as "--tolerance MW",
+  save as "--save FILE",
+  order as "--order FILE"
 }
 
 // All that's ever saved is the order that was chosen for the network that was read.
@@ -45,6 +57,14 @@ claim before save(file, _) {
 
 type Failure = bad_input(Text) | unfinished(Text)
 
+fn read_text(file: cli.File) -> Text {
+  io.read_text(file.path()) catch e { fail Failure.bad_input("{e.unquoted()}") }
+}
+
+fn refusal_of(file: cli.File, mistake: BadFile) -> Failure {
+  :bad_input("{file}:{mistake.line_number}: {mistake.problem.message()}")
+}
+
 fn read_network(file: cli.File) -> Network {
   claim before network_file.parse(parsed) {
     last io.read_text(path, _) returned text and path == file.path() and parsed == text
@@ -54,25 +74,31 @@ fn read_network(file: cli.File) -> Network {
     last network_file.parse returned network and identical(result, network)
   }
 
-  text = io.read_text(file.path()) catch e { fail Failure.bad_input("{e.unquoted()}") }
-  network = network_file.parse(text) catch e {
-    fail Failure.bad_input("{file}:{e.line_number}: {e.problem.message()}")
-  }
+  text = read_text(file)
+  network = network_file.parse(text) catch e { fail refusal_of(file, e) }
 
   // An empty file is more likely a failed export than a network.
   if network.junctions.is_empty() { fail Failure.bad_input("{file}: it has no junctions") }
   network
 }
 
+fn read_order(file: cli.File, network: Network) -> List<Size> {
+  text = read_text(file)
+  saved_order.parse(text, network) catch e {
+    fail match e {
+      BadFile(mistake) => refusal_of(file, mistake)
+      saved_order.MissingJunction(junction) =>
+        Failure.bad_input("{file}: junction {junction.name} is missing from the order")
+    }
+  }
+}
+
 fn compare(network: Network, tolerance: Tolerance) -> Comparison {
   Comparison(network, tolerance) catch e {
     fail Failure.unfinished(match e {
       legacy.Unsolved(reason) => "the old order fails, so there's nothing to compare with: {report.why_unsolved(network, reason)}"
-      legacy.OutOfMemory(_) => "the C module ran out of memory"
-      trial.Mismatch(:bad_order) =>
-        "bug: the C module and the command disagree on what an order holds"
-      trial.Mismatch(:terms(predicted, counted)) =>
-        "bug: {predicted} extra terms were predicted, but the solver counted {counted}"
+      legacy.OutOfMemory(_) => report.out_of_memory
+      trial.Mismatch(mismatch) => report.why_mismatched(mismatch)
     })
   }
 }
@@ -125,8 +151,31 @@ fn run(options: Options) -> Bool {
   comparison.is_adopted()
 }
 
+// Returns the exit code.
+fn run_study(options: Options, order_file: cli.File) -> u8 {
+  base = read_network(options.network)
+  order = read_order(order_file, base)
+  routes = Routes(base)
+
+  outcome = study.solve(base, order, options.tolerance)
+  io.with_stdout(add => {
+    add(study_report.block("Base", outcome, base, routes, options.flows))
+  }) catch e {
+    fail Failure.unfinished("the report is incomplete: {e}")
+  }
+
+  outcome.exit_code()
+}
+
 fn report_error(exit_code: u8, message: Str) -> u8 {
   io.report(exit_code, "grid-order: {system.unquoted_line(message)}")
+}
+
+fn report_failure(failure: Failure) -> u8 {
+  match failure {
+    :bad_input(message) => report_error(2, message)
+    :unfinished(message) => report_error(3, message)
+  }
 }
 
 fn main() -> u8 {
@@ -134,18 +183,23 @@ fn main() -> u8 {
     last cli.read<Options>(_, _, _, _, _) returned given and identical(options, given)
   }
 
-  claim cli.read<Options> failed _ or run called
+  claim cli.read<Options> failed _ or run called or run_study called
+  claim before run(options) { options.order is none }
+  claim before run_study(options, order_file) {
+    last cli.read<Options>(_, _, _, _, _) returned given
+      and identical(options, given)
+      and identical(some(order_file), given.order)
+  }
+
   claim (run returned true) == (result == 0 and run called)
   claim if run returned false { result == 1 }
   claim if run failed _ { result == 2 or result == 3 }
 
   options = cli.read<Options>("grid-order") catch e { return cli.report(e) }
-  is_adopted = run(options) catch failure {
-    return match failure {
-      :bad_input(message) => report_error(2, message)
-      :unfinished(message) => report_error(3, message)
-    }
+  if options.order is some(file) {
+    return run_study(options, file) catch failure { report_failure(failure) }
   }
 
+  is_adopted = run(options) catch failure { return report_failure(failure) }
   if is_adopted { 0 } else { 1 }
 }

@@ -251,3 +251,119 @@ test "a file whose lines end in CR is read whole, even after a comment" with sce
     },
   )
 }
+
+// Studies in a saved order.
+
+const coast = """
+  junction Dam 0 reference
+  junction Mill -60
+  junction Market -50
+  junction Works -40
+  junction Shore -20
+  junction Quay -30
+  line Dam Mill 0.1 120
+  line Mill Dam 0.1 120
+  line Mill Market 0.1
+  line Market Works 0.1 60
+  line Dam Works 0.2 100
+  line Market Shore 0.1
+  line Shore Quay 0.1 30
+  """
+
+fn with_order(network: Str, order: Str, scene: fn()) {
+  scenarios.run(main, autostart: false, files: [("net", network), ("order", order)], scene)
+}
+
+fn with_coast(scene: fn()) {
+  with_order(coast, "Mill\nWorks\nMarket\nShore\nQuay\n", scene)
+}
+
+test "--order solves in the order that --save wrote, and in no other" with scenarios {
+  compared = """
+    6 junctions, 7 lines, 1 island
+
+                           Old order  New order
+    Extra terms predicted          0          0
+    Extra terms counted            0          0
+    Operations                    21         21
+
+    Largest difference in a flow: 3.55e-14 MW, from Shore to Quay
+    Tolerance: 0.001 MW
+    The new order is adopted.
+
+    """
+
+  studied = """
+    Base: 0 extra terms, 21 operations
+      Island Dam: 6 junctions, net -200.000 MW
+      Line Dam Mill 1: 68.889 MW
+      Line Mill Dam 2: -68.889 MW
+      Line Mill Market: 77.778 MW
+      Line Market Works: -22.222 MW
+      Line Dam Works: 62.222 MW
+      Line Market Shore: 50.000 MW
+      Line Shore Quay: 30.000 MW
+
+    """
+
+  with_network(coast, () => {
+    expect run_command("--save order net") == CommandResult { stdout: compared }
+    expect run_command("--order order --flows net") == CommandResult { stdout: studied }
+    expect Legacy.order_by_connections.calls.size == 1 and Legacy.solve.calls.size == 3
+  })
+}
+
+test "without --flows, just the overloaded lines are listed, and it exits with 1" with scenarios {
+  expected = """
+    Base: 0 extra terms, 1 operation
+      Island a: 2 junctions, net -3000.000 MW
+      Line b a 2: -1500.000 MW, over its rating of 1499.500
+
+    """
+
+  with_order("junction a 0\njunction b -3000\nline a b 1 1500\nline b a 1 1499.5", "b", () => {
+    expect run_command("--order order net") == CommandResult { exit_code: 1, stdout: expected }
+    expect run_command("--order order net --tolerance 0.5").exit_code == 0
+  })
+}
+
+test "no flow reads -0.000" with scenarios {
+  with_order("junction a 0\njunction b {each("0", "0.0004")}\nline a b -1", "b", () => {
+    expect run_command("--order order net --flows").stdout.ends_with("Line a b: 0.000 MW\n")
+  })
+}
+
+test "a base that the solver fails on takes one line, and it exits with 3" with scenarios {
+  (lines, reason) = each(
+    ("line a b 1\nline a b -1\nline a c 1", "it meets a zero pivot at junction b"),
+    ("line a b 1e-320\nline a c 1", "its numbers grow too large to hold"),
+    ("line a b 0.3\nline b c 1e-13", "its flows don't balance at junction b"),
+  )
+
+  with_order("junction a 0\njunction b 0\njunction c -500\n{lines}", "b\nc", () => {
+    expect run_command("--order order net")
+      == CommandResult { exit_code: 3, stdout: "Base fails: {reason}\n" }
+  })
+}
+
+test "each mistake in an order is explained" with scenarios {
+  (order, message) = each(
+    ("Mill\nMarket\nShore\nQuay\n", "order: junction Works is missing from the order"),
+    ("Mill\nPier", "order:2: there's no junction named Pier"),
+    ("Mill\n\nMill", "order:3: Mill is already in the order"),
+    ("Mill Works", "order:1: expected one junction's name"),
+  )
+
+  with_order(coast, order, () => {
+    expect run_command("--order order net") == refusal(2, message)
+  })
+}
+
+test "--order needs its file, and can't go with --save" with scenarios {
+  with_coast(() => {
+    expect run_command("--order absent net") == refusal(2, "absent: no such file or folder")
+    expect run_command("--order order --save new net")
+      == refusal(2, "--save can't be used with --order (see --help)")
+    expect read_file("new") == none
+  })
+}

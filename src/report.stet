@@ -4,10 +4,10 @@ import unicode
 import ./comparison { Challenge, Comparison }
 import ./legacy { Unsolved }
 import ./network { Network }
-import ./trial { Trial }
+import ./trial { Mismatch, Trial }
 
 // Names come from the file, so they mustn't be able to control the terminal.
-fn name_of(network: Network, junction: Size) -> Text {
+pub fn name_of(network: Network, junction: Size) -> Text {
   printf.replace_control_chars(network.junctions[junction].name)
 }
 
@@ -18,6 +18,16 @@ pub fn why_unsolved(network: Network, reason: Unsolved) -> Text {
     :zero_pivot(junction) => "it meets a zero pivot at junction {name_of(network, junction)}"
     :overflow => "its numbers grow too large to hold"
     :unbalanced(junction) => "its flows don't balance at junction {name_of(network, junction)}"
+  }
+}
+
+pub const out_of_memory = "the C module ran out of memory"
+
+pub fn why_mismatched(mismatch: Mismatch) -> Text {
+  match mismatch {
+    :bad_order => "bug: the C module and the command disagree on what an order holds"
+    :terms(predicted, counted) =>
+      "bug: {predicted} extra terms were predicted, but the solver counted {counted}"
   }
 }
 

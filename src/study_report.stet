@@ -1,0 +1,65 @@
+// Puts a study into words, a block at a time.
+import ./network { Network }
+import ./report { name_of }
+import ./routes { Routes }
+import ./study { Failure, Island, LineFlow, Outcome }
+
+fn three_decimals(megawatts: F64) -> Text {
+  text = megawatts.to_fixed(3)
+  if text == "-0.000" { "0.000" } else { text }
+}
+
+fn why_failed(base: Network, failure: Failure) -> Text {
+  match failure {
+    :unsolved(reason) => report.why_unsolved(base, reason)
+    :mismatch(mismatch) => report.why_mismatched(mismatch)
+    :out_of_memory => report.out_of_memory
+  }
+}
+
+fn island_row(base: Network, island: Island) -> Text {
+  junctions = island.junction_count.with_noun("junction", "junctions")
+  net = three_decimals(island.net_power)
+  "  Island {name_of(base, island.reference)}: {junctions}, net {net} MW\n"
+}
+
+// Its two ends, and its number if it has parallel lines.
+fn line_name(base: Network, routes: Routes, position: Size) -> Text {
+  line = base.lines[position]
+  ends = "{name_of(base, line.from)} {name_of(base, line.to)}"
+  parallel = routes.between(line.from, line.to)
+  if parallel.size == 1 { return ends }
+  "{ends} {parallel.partition_point(other => other < position) + 1}"
+}
+
+fn line_row(base: Network, routes: Routes, row: LineFlow) -> Text {
+  var text = "  Line {line_name(base, routes, row.line)}: {three_decimals(row.flow)} MW"
+  if row.is_overloaded and base.lines[row.line].rating is some(rating) {
+    text.add(", over its rating of {three_decimals(rating)}")
+  }
+
+  text + "\n"
+}
+
+pub fn block(
+  title: Str,
+  outcome: Outcome,
+  base: Network,
+  routes: Routes,
+  lists_all_flows: Bool,
+) -> Text {
+  match outcome {
+    :failed(failure) => "{title} fails: {why_failed(base, failure)}\n"
+    :solved(block) => {
+      terms = block.trial.solution.extra_terms.with_noun("extra term", "extra terms")
+      operations = block.trial.solution.operations.with_noun("operation", "operations")
+      var text = "{title}: {terms}, {operations}\n"
+      for island in block.islands { text.add(island_row(base, island)) }
+      for row in block.flows {
+        if lists_all_flows or row.is_overloaded { text.add(line_row(base, routes, row)) }
+      }
+
+      text
+    }
+  }
+}
