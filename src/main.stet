@@ -6,6 +6,7 @@
 import cli
 import io
 import system
+import ./changes { Changes }
 import ./comparison { Comparison, Tolerance }
 import ./legacy
 import ./network { Network }
@@ -157,7 +158,7 @@ fn run_study(options: Options, order_file: cli.File) -> u8 {
   order = read_order(order_file, base)
   routes = Routes(base)
 
-  outcome = study.solve(base, order, options.tolerance)
+  outcome = study.solve(base, order, Changes {}, options.tolerance)
   io.with_stdout(add => {
     add(study_report.block("Base", outcome, base, routes, options.flows))
   }) catch e {

@@ -1,5 +1,6 @@
 // Networks for the other modules' tests.
 import random
+import ./changes { Changes }
 import ./legacy { Line, Rating }
 import ./network { Junction, Network }
 
@@ -128,4 +129,19 @@ pub fn random_order(network: Network, seed: u32) -> List<Size> {
   order.retain(junction => not network.is_reference[junction])
   rng.shuffle(edit order)
   order
+}
+
+// Takes out anything from none of the lines to all of them, and changes some powers.
+pub fn random_changes(base: Network, seed: u32) -> Changes {
+  var rng = random.new(seed ^ 0x5555), changes = Changes {}
+  eighths_out = rng.below(9)
+  for line in 0..base.lines.size {
+    if rng.below(8) < eighths_out { changes.lines_out.add(line) }
+  }
+
+  for junction in 0..base.junctions.size {
+    if rng.below(5) == 0 { changes.powers[junction] = 2000.0 * rng.float() - 1000.0 }
+  }
+
+  changes
 }

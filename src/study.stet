@@ -1,4 +1,5 @@
-// Solves a network in a saved order, and finds what the analysts have to look at.
+// Solves one case of a network in a saved order, and finds what the analysts have to look at.
+import ./changes { Changes }
 import ./comparison { Tolerance, max_imbalance }
 import ./legacy { Line, OutOfMemory, Unsolved }
 import ./network { Network }
@@ -6,8 +7,9 @@ import ./order { is_order }
 import ./trial { Mismatch, Trial }
 
 // `net_power` is the sum of its junctions' powers, including the reference's own.
-pub data Island { reference: Size, junction_count: Size, net_power: F64 }
+pub data Island { reference: Size, junction_count: Size, net_power: F64, is_cut_off: Bool }
 
+// `line` is its position in the base.
 pub data LineFlow { line: Size, flow: F64, is_overloaded: Bool }
 
 // What one block of the report shows.
@@ -25,11 +27,12 @@ fn is_overloaded(line: Line, flow: F64, tolerance: Tolerance) -> Bool {
 }
 
 // Returns them in their references' file order.
-fn islands_of(network: Network) -> List<Island> {
+fn islands_of(network: Network, base: Network) -> List<Island> {
   var by_reference = List.filled_by(network.junctions.size, reference => Island {
     reference,
     junction_count: 0,
     net_power: 0.0,
+    is_cut_off: not base.is_reference[reference],
   })
 
   for junction, reference in network.references {
@@ -40,9 +43,11 @@ fn islands_of(network: Network) -> List<Island> {
   by_reference.filter(island => network.is_reference[island.reference])
 }
 
-pub fn solve(network: Network, order: [Size], tolerance: Tolerance) -> Outcome {
-  proved require is_order(order, network.is_reference)
+pub fn solve(base: Network, saved: [Size], changes: Changes, tolerance: Tolerance) -> Outcome {
+  proved require is_order(saved, base.is_reference)
 
+  network = changes.applied_to(base)
+  order = saved.filter(junction => not network.is_reference[junction])
   trial = Trial.run(network, order, max_imbalance(tolerance)) catch e {
     return :failed(match e {
       Unsolved(reason) => :unsolved(reason)
@@ -52,14 +57,15 @@ pub fn solve(network: Network, order: [Size], tolerance: Tolerance) -> Outcome {
   }
 
   // The solver never adds in a reference's own power, so it can miss this overflow.
-  islands = islands_of(network)
+  islands = islands_of(network, base)
   if islands.any(island => not island.net_power.is_finite()) {
     return :failed(:unsolved(:overflow))
   }
 
-  flows = List.filled_by(network.lines.size, line => {
-    flow = trial.solution.flows[line]
-    LineFlow { line, flow, is_overloaded: is_overloaded(network.lines[line], flow, tolerance) }
+  in_service = changes.in_service(base)
+  flows = List.filled_by(in_service.size, at => {
+    (line, flow) = (in_service[at], trial.solution.flows[at])
+    LineFlow { line, flow, is_overloaded: is_overloaded(base.lines[line], flow, tolerance) }
   })
 
   :solved(Block { trial, islands, flows })
@@ -68,5 +74,6 @@ pub fn solve(network: Network, order: [Size], tolerance: Tolerance) -> Outcome {
 // A study exits with the highest code of any of its blocks.
 pub fn Outcome.exit_code(self) -> u8 {
   :solved(block) = self else return 3
-  if block.flows.any(line => line.is_overloaded) { 1 } else { 0 }
+  is_any_cut_off = block.islands.any(island => island.is_cut_off)
+  if is_any_cut_off or block.flows.any(line => line.is_overloaded) { 1 } else { 0 }
 }

@@ -1,10 +1,15 @@
 import ./legacy { Legacy, Solution }
+import ./model { Model }
 import ./network_file
+import ./samples { island_of, network_of, network_of_either_kind, random_changes, random_order }
 
-fn block_of(text: Str, order: [Size], tolerance: Tolerance = 0.001) -> Block {
-  outcome = solve(network_file.parse(text), order, tolerance)
+fn solved(take outcome: Outcome) -> Block {
   :solved(block) = take outcome else panic("it should be solved")
   block
+}
+
+fn block_of(text: Str, order: [Size], tolerance: Tolerance = 0.001) -> Block {
+  solved(solve(network_file.parse(text), order, Changes {}, tolerance))
 }
 
 test "islands go by their references' file order, and add in the reference's own power" {
@@ -27,17 +32,59 @@ test "a line with no rating is never overloaded" {
 
 test "a net power that's too large to hold fails the block" {
   network = network_file.parse("junction a 1e308\njunction b 1e308\nline a b 1")
-  expect solve(network, [1], 0.001) is :failed(:unsolved(:overflow))
+  expect solve(network, [1], Changes {}, 0.001) is :failed(:unsolved(:overflow))
 }
 
 // `answer_next` stands in for a bug in the C module.
 test "the solver's answer is checked as it is in a comparison" {
   network = network_file.parse("junction a 0\njunction b -1\nline a b 1")
   Legacy.solve.answer_next(Solution { extra_terms: 1, operations: 1, flows: [1.0] })
-  expect solve(network, [1], 0.001) is :failed(:mismatch(:terms(0, 1)))
+  expect solve(network, [1], Changes {}, 0.001) is :failed(:mismatch(:terms(0, 1)))
 
   (flow, tolerance, exit_code) =
     each((1.0005, 0.0, 0), (1.002, 0.0, 3), (1.25, 0.25, 0), (1.5, 0.25, 3))
   Legacy.solve.answer_next(Solution { extra_terms: 0, operations: 1, flows: [flow] })
-  expect solve(network, [1], Tolerance(tolerance)).exit_code() == exit_code
+  expect solve(network, [1], Changes {}, Tolerance(tolerance)).exit_code() == exit_code
+}
+
+test "a part that's cut off takes its first junction, which leaves the order" {
+  base = network_of(5, [(0, 4), (4, 3), (3, 2), (2, 1)])
+  outcome = solve(base, [3, 4, 1, 2], Changes { lines_out: Set.of([1]) }, 0.001)
+  expect outcome.exit_code() == 1
+
+  block = solved(outcome)
+  expect block.trial.order == [3, 4, 2] and block.flows.map(row => row.line) == [0, 2, 3]
+  expect block.islands.map(island => (island.reference, island.is_cut_off))
+    == [(0, false), (1, true)]
+}
+
+test "each island keeps the base's reference, or else is cut off and takes its first" (seed: u32) {
+  base = network_of_either_kind(seed)
+  changes = random_changes(base, seed)
+  block = solved(solve(base, random_order(base, seed), changes, 0.001))
+  lines = block.flows.map(row => base.lines[row.line])
+  expect block.islands.sum(island => island.junction_count) == base.junctions.size
+  for island in block.islands {
+    members = island_of(island.reference, lines).keys().sorted()
+    kept = members.first_where(junction => base.is_reference[junction])
+    expect island.reference == (kept else members[0]) and island.is_cut_off == (kept is none)
+    expect island.junction_count == members.size
+    expect island.net_power
+      == members.sum(junction => changes.powers.get(junction) else base.junctions[junction].power)
+  }
+}
+
+test "a case costs what the model says, and never more operations than the base" (seed: u32) {
+  base = network_of_either_kind(seed)
+  (saved, changes) = (random_order(base, seed), random_changes(base, seed))
+  solution = solved(solve(base, saved, changes, 0.001)).trial.solution
+  expect solution.operations
+    <= solved(solve(base, saved, Changes {}, 0.001)).trial.solution.operations
+
+  var model = Model(changes.applied_to(base))
+  for junction in saved {
+    if model.left().has(junction) { model.eliminate(junction) }
+  }
+
+  expect solution.extra_terms == model.extra_terms and solution.operations == model.operations
 }

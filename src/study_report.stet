@@ -20,7 +20,8 @@ fn why_failed(base: Network, failure: Failure) -> Text {
 fn island_row(base: Network, island: Island) -> Text {
   junctions = island.junction_count.with_noun("junction", "junctions")
   net = three_decimals(island.net_power)
-  "  Island {name_of(base, island.reference)}: {junctions}, net {net} MW\n"
+  cut_off = if island.is_cut_off { ", cut off" } else { "" }
+  "  Island {name_of(base, island.reference)}: {junctions}, net {net} MW{cut_off}\n"
 }
 
 // Its two ends, and its number if it has parallel lines.
