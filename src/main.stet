@@ -1,11 +1,12 @@
 // grid-order [--tolerance MW] [--flows] [--save FILE] NETWORK
-// grid-order [--tolerance MW] [--flows] --order FILE NETWORK
+// grid-order [--tolerance MW] [--flows] --order FILE [--cases FILE] NETWORK
 //
 // Solves a network in the old C module's order and in a minimum degree order, and says which to
-// use. With --order, it studies the network in that order alone.
+// use. With --order, it studies the network and its cases in that order alone.
 import cli
 import io
 import system
+import ./cases_file { Case }
 import ./changes { Changes }
 import ./comparison { Comparison, Tolerance }
 import ./legacy
@@ -21,7 +22,7 @@ import ./trial
 
 // Compares a minimum degree order for a network's equations with the old module's order.
 // Exits with 0 if the new order is adopted, and 1 if the old one is kept.
-// With --order, it solves in that order alone, and exits with 1 if anything is overloaded.
+// With --order, it uses that order alone, and exits with 1 if anything is overloaded or cut off.
 data Options {
   network: cli.File,
   // how far a line's two flows may be apart, or a flow over its rating
@@ -29,13 +30,17 @@ data Options {
   flows: Bool,       // list every line's flow
   save: cli.File?,   // write the order to use, with one junction on each line
   order: cli.File?,  // study the network in this saved order
-} where order is none or save is none, "--save can't be used with --order"
+  cases: cli.File?,  // with --order, study these outages and powers too
+}
+  where order is none or save is none, "--save can't be used with --order",
+    cases is none or order is not none, "--cases needs --order"
 
 Options is cli.Cli {
   network as "NETWORK",
   tolerance as "--tolerance MW",
   save as "--save FILE",
-  order as "--order FILE"
+  order as "--order FILE",
+  cases as "--cases FILE"
 }
 
 // All that's ever saved is the order that was chosen for the network that was read.
@@ -92,6 +97,11 @@ fn read_order(file: cli.File, network: Network) -> List<Size> {
         Failure.bad_input("{file}: junction {junction.name} is missing from the order")
     }
   }
+}
+
+fn read_cases(file: cli.File, base: Network, routes: Routes) -> List<Case> {
+  text = read_text(file)
+  cases_file.parse(text, base, routes) catch e { fail refusal_of(file, e) }
 }
 
 fn compare(network: Network, tolerance: Tolerance) -> Comparison {
@@ -157,15 +167,25 @@ fn run_study(options: Options, order_file: cli.File) -> u8 {
   base = read_network(options.network)
   order = read_order(order_file, base)
   routes = Routes(base)
+  cases = if options.cases is some(file) { read_cases(file, base, routes) } else { [] }
 
-  outcome = study.solve(base, order, Changes {}, options.tolerance)
+  // There may be thousands of blocks, so each is printed before the next is solved.
+  var exit_code: u8 = 0
   io.with_stdout(add => {
-    add(study_report.block("Base", outcome, base, routes, options.flows))
+    as_given = study.solve(base, order, Changes {}, options.tolerance)
+    add(study_report.block("Base", as_given, base, routes, options.flows))
+    exit_code = as_given.exit_code()
+    for case in cases {
+      outcome = study.solve(base, order, case.changes, options.tolerance)
+      add("\n")
+      add(study_report.block(study_report.title_of(case), outcome, base, routes, options.flows))
+      exit_code = max(exit_code, outcome.exit_code())
+    }
   }) catch e {
     fail Failure.unfinished("the report is incomplete: {e}")
   }
 
-  outcome.exit_code()
+  exit_code
 }
 
 fn report_error(exit_code: u8, message: Str) -> u8 {

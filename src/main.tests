@@ -367,3 +367,211 @@ test "--order needs its file, and can't go with --save" with scenarios {
     expect read_file("new") == none
   })
 }
+
+test "each case starts from the base, and lists its overloaded lines" with scenarios {
+  expected = """
+    Base: 0 extra terms, 21 operations
+      Island Dam: 6 junctions, net -200.000 MW
+
+    Case circuit: 0 extra terms, 21 operations
+      Island Dam: 6 junctions, net -240.000 MW
+      Line Mill Dam 2: -156.000 MW, over its rating of 120.000
+
+    Case both: 0 extra terms, 21 operations
+      Island Dam: 6 junctions, net -200.000 MW
+      Line Market Works: -160.000 MW, over its rating of 60.000
+      Line Dam Works: 200.000 MW, over its rating of 100.000
+
+    Case quiet: 0 extra terms, 21 operations
+      Island Dam: 6 junctions, net -200.000 MW
+
+    """
+
+  with_coast(() => {
+    write_file(
+      "cases",
+      """
+        # Tomorrow's work
+        case circuit
+        out Mill Dam 1
+        power Mill -100
+
+        case both # the whole route
+        out Dam Mill 2
+        out Dam Mill 1
+
+        case quiet
+
+        """,
+    )
+    expect run_command("--order order --cases cases net")
+      == CommandResult { exit_code: 1, stdout: expected }
+  })
+}
+
+test "a part that's cut off is listed, and --flows leaves out the lines that are out"
+    with scenarios {
+  expected = """
+    Base: 0 extra terms, 21 operations
+      Island Dam: 6 junctions, net -200.000 MW
+      Line Dam Mill 1: 68.889 MW
+      Line Mill Dam 2: -68.889 MW
+      Line Mill Market: 77.778 MW
+      Line Market Works: -22.222 MW
+      Line Dam Works: 62.222 MW
+      Line Market Shore: 50.000 MW
+      Line Shore Quay: 30.000 MW
+
+    Case spur: 0 extra terms, 12 operations
+      Island Dam: 4 junctions, net -150.000 MW
+      Island Shore: 2 junctions, net 0.000 MW, cut off
+      Line Dam Mill 1: 52.222 MW
+      Line Mill Dam 2: -52.222 MW
+      Line Mill Market: 44.444 MW
+      Line Market Works: -5.556 MW
+      Line Dam Works: 45.556 MW
+      Line Shore Quay: 30.000 MW
+
+    Case storm: 0 extra terms, 3 operations
+      Island Dam: 2 junctions, net -60.000 MW
+      Island Market: 3 junctions, net -110.000 MW, cut off
+      Island Quay: 1 junction, net -30.000 MW, cut off
+      Line Dam Mill 1: 30.000 MW
+      Line Mill Dam 2: -30.000 MW
+      Line Market Works: 40.000 MW
+      Line Market Shore: 20.000 MW
+
+    """
+
+  with_coast(() => {
+    write_file(
+      "cases",
+      "case spur\r\nout Shore Market\r\npower Shore 30\r\n"
+        + "case storm\r\nout Quay Shore 1\r\nout Mill Market\r\nout Dam Works\r\n",
+    )
+    expect run_command("--order order --cases cases --flows net")
+      == CommandResult { exit_code: 1, stdout: expected }
+  })
+}
+
+test "an island of the base isn't cut off, and the order may name its reference" with scenarios {
+  network = """
+    junction Hub 0
+    junction A -10
+    junction B -20.4
+    junction C 30
+    junction Grid 5 reference
+    junction Farm -500
+    line Grid Hub 0.1
+    line Hub A 0.1
+    line Hub B 0.1 20
+    line Hub C 0.1
+    """
+
+  expected = """
+    Base: 3 extra terms, 32 operations
+      Island Grid: 5 junctions, net 4.600 MW
+      Island Farm: 1 junction, net -500.000 MW
+
+    Case calm: 3 extra terms, 32 operations
+      Island Grid: 5 junctions, net -25.400 MW
+      Island Farm: 1 junction, net -500.000 MW
+
+    Case open: 3 extra terms, 32 operations
+      Island Grid: 5 junctions, net 4.600 MW
+      Island Farm: 1 junction, net 0.000 MW
+
+    """
+
+  with_order(network, "Hub\nFarm # a reference, now that its line is gone\n\nA\nB\nC\n", () => {
+    write_file("cases", "case calm\npower C 0\ncase open\npower Farm -0.0001\n")
+    expect run_command("--order order --cases cases --tolerance 0.5 net")
+      == CommandResult { stdout: expected }
+  })
+}
+
+test "the cases after one that fails still run" with scenarios {
+  network = """
+    junction Dam 0 reference
+    junction Cap 0
+    junction Mill -30
+    line Dam Cap 1
+    line Dam Cap 1
+    line Cap Mill -1
+    line Dam Mill 0.25 40
+    """
+
+  expected = """
+    Base: 0 extra terms, 6 operations
+      Island Dam: 3 junctions, net -30.000 MW
+      Line Dam Mill: 60.000 MW, over its rating of 40.000
+
+    Case one fails: it meets a zero pivot at junction Cap
+
+    Case peak: 0 extra terms, 6 operations
+      Island Dam: 3 junctions, net -45.000 MW
+      Line Dam Mill: 90.000 MW, over its rating of 40.000
+
+    """
+
+  with_order(network, "Cap\nMill\n", () => {
+    write_file("cases", "case one\nout Dam Cap 2\ncase peak\npower Mill -45\n")
+    expect run_command("--order order --cases cases net")
+      == CommandResult { exit_code: 3, stdout: expected }
+  })
+}
+
+test "so do those after a base that fails" with scenarios {
+  expected = """
+    Base fails: it meets a zero pivot at junction b
+
+    Case open: 0 extra terms, 1 operation
+      Island a: 2 junctions, net 1.000 MW
+
+    """
+
+  with_order("junction a 0\njunction b 1\nline a b 1\nline a b -1", "b", () => {
+    write_file("cases", "case open\nout a b 2")
+    expect run_command("--order order --cases cases net")
+      == CommandResult { exit_code: 3, stdout: expected }
+  })
+}
+
+test "each mistake in the cases is explained, before any report" with scenarios {
+  (statements, message) = each(
+    ("case which\nout Dam Mill", "several lines join Dam and Mill, so add this one's number"),
+    ("\nout Dam", "expected `case NAME`, `out FROM TO [N]` or `power JUNCTION MW`"),
+    ("\nout Dam Mill one", "one isn't a line's number, such as 1 or 2"),
+    ("\ncase fine", "there's already a case named fine"),
+    ("\nout Dam Quay", "there's no line between Dam and Quay"),
+    ("\nout Dam Mill 3", "there's no line 3 between Dam and Mill"),
+    ("\nout Market Mill", "this case already takes out that line between Market and Mill"),
+    ("power Quay 1\npower Quay 1", "this case already changes the power of Quay"),
+  )
+
+  with_coast(() => {
+    write_file("cases", "case fine\nout Mill Market\n{statements}\n")
+    expect run_command("--order order --cases cases net") == refusal(2, "cases:4: {message}")
+  })
+}
+
+test "--cases needs its file, and --order" with scenarios {
+  with_coast(() => {
+    expect run_command("--order order --cases absent net")
+      == refusal(2, "absent: no such file or folder")
+    write_file("cases", "case quiet")
+    expect run_command("--cases cases net") == refusal(2, "--cases needs --order (see --help)")
+  })
+}
+
+test "no name in a study can send control characters to the terminal" with scenarios {
+  with_order("junction \x1b[2Ja 0\njunction b 1\nline \x1b[2Ja b 1", "b", () => {
+    write_file("cases", "case \x1b[2Jquiet")
+    report = run_command("--order order --cases cases --flows net").stdout
+    expect report.count("[2J") == 5 and not report.has(0x1b)
+
+    write_file("cases", "case \x1b[2Jquiet\ncase \x1b[2Jquiet")
+    message = run_command("--order order --cases cases net").stderr
+    expect message.contains("quiet") and not message.has(0x1b)
+  })
+}

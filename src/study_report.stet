@@ -1,4 +1,6 @@
 // Puts a study into words, a block at a time.
+import printf
+import ./cases_file { Case }
 import ./network { Network }
 import ./report { name_of }
 import ./routes { Routes }
@@ -41,6 +43,8 @@ fn line_row(base: Network, routes: Routes, row: LineFlow) -> Text {
 
   text + "\n"
 }
+
+pub fn title_of(case: Case) -> Text { "Case {printf.replace_control_chars(case.name)}" }
 
 pub fn block(
   title: Str,
