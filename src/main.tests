@@ -1,7 +1,9 @@
 // These tests run the real main, and the real C module, on a simulated machine.
 import server/scenarios { CommandResult, check_all_or_nothing, read_file, run_command, write_file }
 import ./legacy { Legacy, Solution }
-import ./samples { file_of, network_that_suits_the_old_order }
+import ./samples {
+  file_of, network_that_suits_the_old_order, random_changes, random_order, realistic_network,
+}
 
 const valley: [u8] = embed "../examples/valley.txt"
 
@@ -573,5 +575,51 @@ test "no name in a study can send control characters to the terminal" with scena
     write_file("cases", "case \x1b[2Jquiet\ncase \x1b[2Jquiet")
     message = run_command("--order order --cases cases net").stderr
     expect message.contains("quiet") and not message.has(0x1b)
+  })
+}
+
+// Returns the statements that make these changes, and a network file that has them written in.
+fn as_case_and_as_network(base: Network, changes: Changes) -> (Text, Text) {
+  var case = "", junctions = copy base.junctions, lines = List<legacy.Line>()
+  for junction, power in changes.powers {
+    case.add("power j{junction} {power}\n")
+    junctions[junction].power = power
+  }
+
+  for at, line in base.lines {
+    if not changes.lines_out.has(at) {
+      lines.push(line)
+      continue
+    }
+
+    number = base.lines[..=at].count(other => {
+      Set.of([other.from, other.to]) == Set.of([line.from, line.to])
+    })
+
+    case.add("out j{line.to} j{line.from} {number}\n")
+  }
+
+  (case, file_of(Network(junctions, lines)))
+}
+
+// A block's numbers, without the titles, line numbers and "cut off" that depend on the base.
+fn figures_of(block: Str) -> List<Text> {
+  block.replace(", cut off", "").lines().map(row => "{row.cut(':').1 else ""}")
+}
+
+test "each case reads as the network with just its changes written in" (seed: u32) with scenarios {
+  base = realistic_network(seed)
+  variants =
+    List.filled_by(3, i => as_case_and_as_network(base, random_changes(base, seed ^ u32(i))))
+  with_order(file_of(base), report.order_file(base, random_order(base, seed)), () => {
+    write_file("cases", List.filled_by(3, i => "case c{i}\n{variants[i].0}").join(""))
+    printed = run_command("--order order --cases cases --flows net").stdout
+    blocks = printed.split_text("\n\n").list()
+    expect blocks.size == 4
+    for i, variant in variants {
+      write_file("changed", variant.1)
+      expect figures_of(blocks[i + 1])
+        == figures_of(run_command("--order order --flows changed").stdout)
+    }
   })
 }

@@ -40,6 +40,46 @@ awk -v side=300 'BEGIN {
 }' > continent
 check continent
 
+# Cases in the order that was just saved. Each takes out a different 1% of the lines, which cuts
+# parts off, and the last changes nothing.
+awk 'BEGIN { n = 0 } $1 == "line" { ends[n++] = $2 " " $3 } END {
+  for (c = 0; c < 5; c++) {
+    print "case", c "\npower", c + 1, 500
+    for (i = c; i < n; i += 100) print "out", ends[i]
+  }
+  print "case quiet"
+}' continent > cases
+code=0
+"$PROGRAM" --order order --cases cases --flows continent > out || code=$?
+test "$code" = 1
+
+# In each block, the islands hold every junction, all but their references balance as far as three
+# places can show, and the operations are no more than the base's.
+awk '
+  function refuse(why) { print "block " blocks ": " why; failed = 1; exit 1 }
+  function end_block() {
+    if (held != 90000) refuse("its islands hold " held " junctions")
+    for (j in surplus) if (surplus[j] ^ 2 > 0.003 ^ 2 && !(j in is_reference)) refuse(j " does not balance")
+  }
+  NR == FNR { if ($1 == "junction") power[$2] = $3; next }
+  { gsub(/[:,]/, "") }
+  $1 == "Base" { base_operations = $(NF - 1) }
+  $1 == "Base" || $1 == "Case" {
+    blocks++
+    if ($(NF - 1) + 0 > base_operations + 0) refuse("it costs more than the base")
+    held = 0
+    split("", is_reference)
+    for (j in power) surplus[j] = power[j]
+    if ($1 == "Case" && $2 != "quiet") surplus[$2 + 1] = 500
+  }
+  $1 == "Island" { is_reference[$2]; held += $3 }
+  $1 == "Line" { surplus[$2] -= $4; surplus[$3] += $4 }
+  NF == 0 { end_block() }
+  END { if (failed) exit 1; end_block(); if (blocks != 7) refuse("there should be 7") }' continent out
+
+sed -n '2,/^$/p' out | grep . > base
+sed '1,/^Case quiet/d' out | cmp - base
+
 # One hub with 200,000 spokes, which is slow if each step looks at all of the hub's connections.
 awk 'BEGIN {
   print "junction 0 0\njunction 1 0\nline 0 1 0.01"
@@ -47,3 +87,10 @@ awk 'BEGIN {
 }' > hub
 check hub
 grep -q '^Extra terms counted  *0  *0$' out
+
+# 200,000 parallel lines, which is slow if finding each one's number looks at all the others.
+awk 'BEGIN { print "junction a 0\njunction b -100000"; for (i = 0; i < 200000; i++) print "line a b 1" }' > bundle
+awk 'BEGIN { print "case half"; for (i = 1; i < 200000; i += 2) print "out b a", i }' > cases
+echo b > order
+"$PROGRAM" --order order --cases cases --flows bundle > out
+test "$(tail -n 1 out)" = '  Line a b 200000: 1.000 MW'
