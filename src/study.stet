@@ -1,10 +1,12 @@
 // Solves one case of a network in a saved order, and finds what the analysts have to look at.
+import ./balance { is_balanced }
 import ./changes { Changes }
 import ./comparison { Tolerance, max_imbalance }
 import ./legacy { Line, OutOfMemory, Unsolved }
 import ./network { Network }
+import ./operations { operation_count }
 import ./order { is_order }
-import ./trial { Mismatch, Trial }
+import ./trial { Mismatch, Trial, has_solver_failed }
 
 // `net_power` is the sum of its junctions' powers, including the reference's own.
 pub data Island { reference: Size, junction_count: Size, net_power: F64, is_cut_off: Bool }
@@ -26,8 +28,19 @@ fn is_overloaded(line: Line, flow: F64, tolerance: Tolerance) -> Bool {
   line.rating is some(rating) and flow.abs() > rating + tolerance
 }
 
-// Returns them in their references' file order.
+// Whether there's one for each reference, in file order, and just the new ones are cut off.
+pub spec fn are_islands_of(islands: [Island], network: Network, base: Network) -> Bool {
+  islands.map(island => Int(island.reference))
+      == range_list(0, network.is_reference.size).filter(junction => network.is_reference[junction])
+    and every island in islands {
+      island.reference < base.is_reference.size
+        and island.is_cut_off == not base.is_reference[island.reference]
+    }
+}
+
 fn islands_of(network: Network, base: Network) -> List<Island> {
+  claim are_islands_of(result, network, base)
+
   var by_reference = List.filled_by(network.junctions.size, reference => Island {
     reference,
     junction_count: 0,
@@ -36,6 +49,10 @@ fn islands_of(network: Network, base: Network) -> List<Island> {
   })
 
   for junction, reference in network.references {
+    invariant by_reference.size == network.junctions.size and every at, island in by_reference {
+      island.reference == at and island.is_cut_off == not base.is_reference[at]
+    }
+
     by_reference[reference].junction_count += 1
     by_reference[reference].net_power += network.junctions[junction].power
   }
@@ -46,8 +63,42 @@ fn islands_of(network: Network, base: Network) -> List<Island> {
 pub fn solve(base: Network, saved: [Size], changes: Changes, tolerance: Tolerance) -> Outcome {
   proved require is_order(saved, base.is_reference)
 
+  // The flows are the solver's for the base with just these changes, in the saved sequence.
+  spec changed = changes.applied_to(base)
+  spec limit = if tolerance > 0.001 { tolerance } else { 0.001 }
+  claim if result is :solved(block) {
+    block.trial.order == saved.filter(junction => not changed.is_reference[junction])
+      and block.trial.is_of(changed)
+      and block.trial.is_from_solver(changed)
+      and is_balanced(changed, block.trial.solution.flows, limit)
+  }
+
+  claim if result is :solved(block) {
+    operation_count(changed, block.trial.order) <= operation_count(base, saved)
+  }
+
+  // Each line in service has its own flow, and is overloaded by its own rating.
+  spec kept = range_list(0, base.lines.size).filter(line => not changes.lines_out.has(line))
+  claim if result is :solved(block) {
+    block.flows.size == kept.size == block.trial.solution.flows.size
+      and every at, row in block.flows {
+        row.line == kept[at]
+          and identical(row.flow, block.trial.solution.flows[at])
+          and row.is_overloaded
+            == (base.lines[row.line].rating is some(rating) and row.flow.abs() > rating + tolerance)
+      }
+  }
+
+  claim if result is :solved(block) { are_islands_of(block.islands, changed, base) }
+
+  // A block is only called unsolvable if the solver failed, or a net power overflowed.
+  claim if result is :failed(:unsolved(reason)) {
+    has_solver_failed(changed, limit) or reason == :overflow
+  }
+
   network = changes.applied_to(base)
   order = saved.filter(junction => not network.is_reference[junction])
+  proof operations.never_rise(network, base, saved)
   trial = Trial.run(network, order, max_imbalance(tolerance)) catch e {
     return :failed(match e {
       Unsolved(reason) => :unsolved(reason)
