@@ -9,9 +9,10 @@ import system
 import ./cases_file { Case }
 import ./changes { Changes }
 import ./comparison { Comparison, Tolerance }
-import ./legacy
+import ./legacy { Legacy }
 import ./network { Network }
 import ./network_file
+import ./order { is_order }
 import ./report
 import ./routes { Routes }
 import ./saved_order
@@ -89,6 +90,12 @@ fn read_network(file: cli.File) -> Network {
 }
 
 fn read_order(file: cli.File, network: Network) -> List<Size> {
+  claim before saved_order.parse(parsed, _) {
+    last io.read_text(path, _) returned text and path == file.path() and parsed == text
+  }
+
+  claim if succeeds { last saved_order.parse returned order and result == order }
+
   text = read_text(file)
   saved_order.parse(text, network) catch e {
     fail match e {
@@ -100,6 +107,14 @@ fn read_order(file: cli.File, network: Network) -> List<Size> {
 }
 
 fn read_cases(file: cli.File, base: Network, routes: Routes) -> List<Case> {
+  claim before cases_file.parse(parsed, _, _) {
+    last io.read_text(path, _) returned text and path == file.path() and parsed == text
+  }
+
+  claim if succeeds {
+    last cases_file.parse returned cases and identical(result, cases)
+  }
+
   text = read_text(file)
   cases_file.parse(text, base, routes) catch e { fail refusal_of(file, e) }
 }
@@ -132,6 +147,12 @@ fn save(file: cli.File, text: Str) {
   }
 }
 
+fn print(text: Str) {
+  io.with_stdout(add => add(text)) catch e {
+    fail Failure.unfinished("the report is incomplete: {e}")
+  }
+}
+
 // Returns whether the new order was adopted.
 fn run(options: Options) -> Bool {
   claim before read_network(file) { identical(file, options.network) }
@@ -152,40 +173,86 @@ fn run(options: Options) -> Bool {
     save(file, report.order_file(network, comparison.chosen().order))
   }
 
-  io.with_stdout(add => {
-    if options.flows { add("{report.flows(network, comparison)}\n") }
-    add(report.summary(network, comparison))
-  }) catch e {
-    fail Failure.unfinished("the report is incomplete: {e}")
+  flows = if options.flows { "{report.flows(network, comparison)}\n" } else { "" }
+  print(flows + report.summary(network, comparison))
+  comparison.is_adopted()
+}
+
+// There may be thousands of blocks, so each is printed before the next is solved. Returns the exit
+// code.
+fn print_blocks(
+  base: Network,
+  routes: Routes,
+  order: [Size],
+  cases: [Case],
+  options: Options,
+) -> u8 {
+  proved require is_order(order, base.is_reference)
+
+  // The base comes first, and then each case in turn. All start from the same network and order.
+  claim before study.solve(network, saved, changes, tolerance) {
+    done = study.solve.calls.size
+    identical(network, base)
+      and saved == order
+      and identical(tolerance, options.tolerance)
+      and done <= cases.size
+      and if done == 0 {
+        changes.lines_out.is_empty() and changes.powers.is_empty()
+      } else {
+        identical(changes, cases[done - 1].changes)
+      }
   }
 
-  comparison.is_adopted()
+  claim if succeeds { study.solve.calls.size == 1 + cases.size }
+  claim if succeeds {
+    (every study.solve returned block { block.exit_code() <= result })
+      and any study.solve returned block { block.exit_code() == result }
+  }
+
+  as_given = study.solve(base, order, Changes {}, options.tolerance)
+  print(study_report.block("Base", as_given, base, routes, options.flows))
+  var exit_code = as_given.exit_code()
+  for at, case in cases {
+    invariant study.solve.calls.size == 1 + at
+    invariant every study.solve returned block { block.exit_code() <= exit_code }
+    invariant any study.solve returned block { block.exit_code() == exit_code }
+
+    outcome = study.solve(base, order, case.changes, options.tolerance)
+    title = study_report.title_of(case)
+    print("\n{study_report.block(title, outcome, base, routes, options.flows)}")
+    exit_code = max(exit_code, outcome.exit_code())
+  }
+
+  exit_code
 }
 
 // Returns the exit code.
 fn run_study(options: Options, order_file: cli.File) -> u8 {
+  claim never uses files except [files.read]
+  claim Legacy.order_by_connections never called
+  claim before read_network(file) { identical(file, options.network) }
+  claim before read_order(file, _) { identical(file, order_file) }
+  claim before read_cases(file, _, _) { identical(some(file), options.cases) }
+  claim before print_blocks(network, _, saved, to_solve, settings) {
+    last read_network returned given_network
+      and last read_order returned given_order
+      and identical(network, given_network)
+      and saved == given_order
+      and identical(settings, options)
+      and if options.cases is none {
+        to_solve.is_empty()
+      } else {
+        last read_cases returned given_cases and identical(to_solve, given_cases)
+      }
+  }
+
+  claim if succeeds { last print_blocks returned exit_code and result == exit_code }
+
   base = read_network(options.network)
   order = read_order(order_file, base)
   routes = Routes(base)
   cases = if options.cases is some(file) { read_cases(file, base, routes) } else { [] }
-
-  // There may be thousands of blocks, so each is printed before the next is solved.
-  var exit_code: u8 = 0
-  io.with_stdout(add => {
-    as_given = study.solve(base, order, Changes {}, options.tolerance)
-    add(study_report.block("Base", as_given, base, routes, options.flows))
-    exit_code = as_given.exit_code()
-    for case in cases {
-      outcome = study.solve(base, order, case.changes, options.tolerance)
-      add("\n")
-      add(study_report.block(study_report.title_of(case), outcome, base, routes, options.flows))
-      exit_code = max(exit_code, outcome.exit_code())
-    }
-  }) catch e {
-    fail Failure.unfinished("the report is incomplete: {e}")
-  }
-
-  exit_code
+  print_blocks(base, routes, order, cases, options)
 }
 
 fn report_error(exit_code: u8, message: Str) -> u8 {
@@ -215,6 +282,8 @@ fn main() -> u8 {
   claim (run returned true) == (result == 0 and run called)
   claim if run returned false { result == 1 }
   claim if run failed _ { result == 2 or result == 3 }
+  claim if last run_study returned exit_code { result == exit_code }
+  claim if run_study failed _ { result == 2 or result == 3 }
 
   options = cli.read<Options>("grid-order") catch e { return cli.report(e) }
   if options.order is some(file) {

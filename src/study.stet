@@ -124,6 +124,13 @@ pub fn solve(base: Network, saved: [Size], changes: Changes, tolerance: Toleranc
 
 // A study exits with the highest code of any of its blocks.
 pub fn Outcome.exit_code(self) -> u8 {
+  claim (result == 3) == (self is :failed(_))
+  claim (result == 0)
+    == (self is :solved(block)
+      and (every island in block.islands { not island.is_cut_off })
+      and every row in block.flows { not row.is_overloaded })
+  claim result is 0 | 1 | 3
+
   :solved(block) = self else return 3
   is_any_cut_off = block.islands.any(island => island.is_cut_off)
   if is_any_cut_off or block.flows.any(line => line.is_overloaded) { 1 } else { 0 }
