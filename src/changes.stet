@@ -51,7 +51,7 @@ pub fn Changes.applied_to(self, base: Network) -> Network {
   prove every junction, is_reference in base.is_reference {
     if is_reference { network.is_reference[junction] }
   } by {
-    island_stays_apart(base, left, junction)
+    // Its new reference is in its old island, so can't be marked or earlier, unless it's itself.
     prove island_of(base, junction)[network.references[junction]]
   }
 

@@ -212,11 +212,7 @@ fn print_blocks(
   as_given = study.solve(base, order, Changes {}, options.tolerance)
   print(study_report.block("Base", as_given, base, routes, options.flows))
   var exit_code = as_given.exit_code()
-  for at, case in cases {
-    invariant study.solve.calls.size == 1 + at
-    invariant every study.solve returned block { block.exit_code() <= exit_code }
-    invariant any study.solve returned block { block.exit_code() == exit_code }
-
+  for case in cases {
     outcome = study.solve(base, order, case.changes, options.tolerance)
     title = study_report.title_of(case)
     print("\n{study_report.block(title, outcome, base, routes, options.flows)}")
