@@ -539,6 +539,27 @@ test "so do those after a base that fails" with scenarios {
   })
 }
 
+// These answers stand in for a bug in the C module, and for a full machine.
+test "a block that fails a check or runs out of memory takes one line too" with scenarios {
+  expected = """
+    Base fails: bug: 0 extra terms were predicted, but the solver counted 1
+
+    Case first fails: the C module ran out of memory
+
+    Case second: 0 extra terms, 1 operation
+      Island a: 2 junctions, net -1.000 MW
+
+    """
+
+  with_order("junction a 0\njunction b -1\nline a b 1", "b", () => {
+    write_file("cases", "case first\ncase second")
+    Legacy.solve.answer_next(Solution { extra_terms: 1, operations: 1, flows: [1.0] })
+    Legacy.solve.answer_next(legacy.OutOfMemory {})
+    expect run_command("--order order --cases cases net")
+      == CommandResult { exit_code: 3, stdout: expected }
+  })
+}
+
 test "each mistake in the cases is explained, before any report" with scenarios {
   (statements, message) = each(
     ("case which\nout Dam Mill", "several lines join Dam and Mill, so add this one's number"),
