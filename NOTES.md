@@ -37,27 +37,14 @@ None. The owner has settled the earlier eight, and in each the program's behavio
 - `--save` replaces its file all at once, before the report is printed. It leaves the file alone if
   there's no verdict, and never overwrites the network. If the report is redirected to the same
   file, the report is lost.
-
-### Studies in a saved order
-- `--order` solves the base and then each case in the saved order alone, and compares and adopts
-  nothing. `--save` with it, or `--cases` without it, is a bad option.
-- The order and the cases have the network's comments, blank lines and line endings.
-- The order has one name on each line. A reference is skipped. An unknown, repeated or missing
-  junction is refused by name, and that includes a reference that's there twice.
-- A line may have a rating, above 0. It's overloaded if its flow, either way, exceeds that by more
-  than the tolerance. Only `--order` uses ratings.
-- Each case starts from the base. `power` replaces a junction's power. `out` removes a line, named
-  either way round, and needs N if it has parallel ones. N counts from 1 in the base's file order.
-- A line with no parallel ones may be given as number 1. N is plain digits, in the report too.
+- A reference that's in an order file twice is refused, like any other repeated junction.
 - A cases file is refused, with FILE:LINE, for a malformed statement, a change before the first case,
   a repeated case name, a junction or line that isn't there, or one that a case changes twice.
 - A case may have no changes, and a cases file no cases.
-- The base's references stay. A part that's cut off from its reference takes its first junction.
-- A block lists its islands by their references' file order, then its overloaded lines, or with
-  `--flows` all those in service, in file order. A line keeps the names and the N that it has in the
-  base. MW have three decimals and no commas, and never read -0.000.
-- If the solver fails on a block, the block is one line, and the rest still run, even after the base.
-  That includes running out of memory, and failing one of the checks on the C module.
+- A line with no parallel ones may be given as number 1. A line's number is plain digits.
+- A block lists its islands in their references' file order, and its lines in file order. A line
+  keeps the names and the number that it has in the base. An island of the base is never cut off.
+- In a study, MW have three decimals and no commas, and never read -0.000.
+- The cases still run if the base fails. Running out of memory in the solver, or failing one of the
+  checks on it, costs just that block too.
 - A block also fails, with "its numbers grow too large to hold", if an island's net power overflows.
-- The exit code is 2 for a bad file or option, before any report. Otherwise it's 3 if a block failed,
-  else 1 if anything is overloaded or cut off, else 0. An island of the base is never cut off.

@@ -2,7 +2,7 @@
 
 `grid-order` reorders a power network's equations by minimum degree, so that solving them creates
 fewer extra terms. It runs the old C module's solver (in legacy/) in both the old order and the new
-one, compares the two, and says which to use.
+one, compares the two, and says which to use. It can then study outages in the order that it saved.
 
 ## Running it
 
@@ -48,6 +48,7 @@ minutes. A full square mesh of 90,000, the old order's bad case, takes minutes.
 junction Dam   0  reference    # name, and MW put in
 junction Mill  -65             # a load is negative
 line Dam Mill  0.04            # from, to, and reactance
+line Dam Mill  0.04  120       # and a rating in MW, above 0, which only a study uses
 ```
 
 This is a DC load flow. Each island has one reference, which makes up its balance: the junction
@@ -57,6 +58,45 @@ If reactances differ by about ten powers of ten, rounding can leave the flows ou
 that order then fails. Join the two ends of a near-zero line into one junction, or raise `--tolerance`.
 If the reactances around a loop nearly add up to 0, both orders can give the same wrong flows, which
 still balance. Nothing detects that.
+
+## Studying outages
+
+    out/grid-order --save order NETWORK
+    out/grid-order --order order --cases cases NETWORK
+
+`--order FILE` solves the network as given, which is the *base*, and then each case in `--cases FILE`,
+if there is one. It uses the saved order alone, and compares and adopts nothing. `--save` with
+`--order`, or `--cases` without it, is a bad option. Both files have the network's comments, blank
+lines and line endings.
+
+The order has one name on each line. A junction that's now a reference is skipped, and one that's
+unknown, repeated or missing is refused. Each case starts from the base:
+
+```
+case storm
+out Shore Quay      # takes out the line between them, named either way round
+out Dam Mill 1      # parallel lines need a number, from 1 in the base's file order
+power Mill -100     # replaces a junction's power
+```
+
+The report has a block for the base, and then one for each case:
+
+```
+Case storm: 0 extra terms, 16 operations
+  Island Dam: 5 junctions, net -210.000 MW
+  Island Quay: 1 junction, net -30.000 MW, cut off
+  Line Mill Dam 2: -138.000 MW, over its rating of 120.000
+```
+
+Each island is listed under its reference, with the sum of its powers, the reference's own included.
+The base's references stay, and a part that's *cut off* from its reference takes its first junction.
+Then come the lines whose flow, either way, exceeds their rating by more than `--tolerance`.
+`--flows` lists every line in service there instead. If the solver fails on a block, the block is
+one line that says why, and the rest still run.
+
+A study exits with 2 for a bad file or option, before any report. Otherwise it exits with 3 if a block
+failed or a write did, else 1 if anything is overloaded or cut off, else 0. Other codes mean what
+they do above. On the lattice of 90,000 junctions, each case takes about a tenth of a second.
 
 ## How far you can trust it
 
@@ -85,7 +125,24 @@ handed to the file, and at the report. They don't say that a verdict is always r
 that choosing the references fails only if two in one island are marked, and that the comparison
 calls a network unsolvable only if the old order failed on it.
 
-**Checked on every run,** since nothing is proved about the C. If one fails, nothing is adopted:
+**Proved for a study,** with the same start and stops:
+- The order that's read has every junction exactly once, apart from the base's references.
+- The base is solved first, and then each case in turn. All start from the network and the order that
+  were read. The old order is never worked out, and no file is written.
+- In each block that's solved, the flows are the solver's answer for the base with just that case's
+  changes written in, whatever cases came before it.
+- Every island of a case has exactly one reference, and the base's all stay. Every other junction is
+  taken exactly once, in the saved sequence, and the prediction is exact for that order.
+- A block has an island for each reference, in file order, and it's cut off exactly when that
+  reference isn't one of the base's. A line in service is overloaded exactly when its own flow
+  exceeds its own rating by more than the tolerance.
+- No case takes more operations than the base, as src/operations.stet defines them. That the solver
+  counts them that way is only tested.
+- If the report is written in full, the exit code is 3 if a block failed, else 1 if anything is
+  overloaded or cut off, else 0.
+
+**Checked on every run,** since nothing is proved about the C. If one fails, nothing is adopted. In a
+study, the last two are checked for each block, and one that fails shows no flows:
 - The old order has every junction exactly once, apart from the references.
 - For each order, the solver stores exactly as many extra terms as were predicted. The two use
   different methods, and share no code.
@@ -100,4 +157,6 @@ calls a network unsolvable only if the old order failed on it.
 - That the old order goes by the connections at the start, ties included.
 - That the C has no memory errors, leaks or undefined behavior. test/sanitize.sh runs it under the
   sanitizers on 20,000 random networks, with bad orders, extreme numbers and failing allocations.
-- Parsing the file, wording the report and writing the saved file.
+- An island's count of junctions and its net power, and that a block fails only when it should.
+- Parsing the files, wording the reports and writing the saved file. That includes keeping the order
+  file's sequence, and finding the line that `out` names.
