@@ -1,7 +1,14 @@
 # Notes
 
 ## Open questions
-None. The owner has settled the earlier eight, and in each the program's behavior stands.
+- **Should a case be able to join two of the base's references?** An `in` between two islands can
+  leave both references in one. Keeping both breaks rule 2. Dropping one breaks "the base's
+  references stay", and leaves a junction that has no turn in the saved sequence (rule 8). So that
+  block fails and names the two, even if they aren't marked, and the other cases still run. To solve
+  it instead, the owner would have to say which reference gives way, and when it's eliminated.
+- **Is rule 7 meant to keep a reference that isn't marked?** We took it so. A case can move a part
+  onto another island, whose reference then supplies it. In a copy of the network file with those
+  changes, an earlier junction in that part would take over, unless the reference were marked.
 
 ## Rules that must always hold
 1. An order has every junction exactly once, apart from each island's reference, which it never has.
@@ -12,10 +19,12 @@ None. The owner has settled the earlier eight, and in each the program's behavio
 5. Each step of the new order takes a junction with the fewest connections at that moment, counting
    those that earlier steps added.
 6. The flows balance at every junction but the references, whichever order is used.
-7. A case's flows are those of the network with just that case's changes written in, whatever cases
-   came before it.
+7. A case's flows are those of the network with just that case's changes written in, and the base's
+   references kept, whatever cases came before it.
 8. Rules 1, 2, 3 and 6 hold in every case, and its junctions are taken in the saved sequence.
-9. Taking lines out never costs more operations than the base.
+9. Taking lines out never costs more operations than the base. A case that puts lines in may.
+10. A new line is in service in its own case, and in no other.
+11. A case with no `in` gives the same block as it did before there was an `in`.
 
 ## Other rules
 - Both orderings count a junction's distinct neighbors, leaving out references. A tie goes to the
@@ -40,9 +49,17 @@ None. The owner has settled the earlier eight, and in each the program's behavio
 - A reference that's in an order file twice is refused, like any other repeated junction.
 - A cases file is refused, with FILE:LINE, for a malformed statement, a change before the first case,
   a repeated case name, a junction or line that isn't there, or one that a case changes twice.
+- `in FROM TO REACTANCE [RATING]` puts a new line in service, which may be parallel to the base's.
+  It's refused for whatever a network's `line` is, and if the case already has an `in` between those
+  two junctions, either way round.
+- `out` names only the base's lines, by the base's numbers, wherever it stands in the case.
+- A block describes the case with all of its changes made, so a part that `in` joins up again, to any
+  of the base's references, isn't cut off.
+- New lines are listed after the base's, in the case's order, as their statements name them and with
+  `new` in place of a number. They never give a number to a line of the base.
 - A case may have no changes, and a cases file no cases.
 - A line with no parallel ones may be given as number 1. A line's number is plain digits.
-- A block lists its islands in their references' file order, and its lines in file order. A line
+- A block lists its islands in their references' file order, and the base's lines in file order. Each
   keeps the names and the number that it has in the base. An island of the base is never cut off.
 - In a study, MW have three decimals and no commas, and never read -0.000.
 - The cases still run if the base fails. Running out of memory in the solver, or failing one of the
