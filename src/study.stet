@@ -2,6 +2,7 @@
 import ./balance { is_balanced }
 import ./changes { Changes }
 import ./comparison { Tolerance, max_imbalance }
+import ./islands { TwoReferences }
 import ./legacy { Line, OutOfMemory, Unsolved }
 import ./network { Network }
 import ./operations { operation_count }
@@ -11,8 +12,8 @@ import ./trial { Mismatch, Trial, has_solver_failed }
 // `net_power` is the sum of its junctions' powers, including the reference's own.
 pub data Island { reference: Size, junction_count: Size, net_power: F64, is_cut_off: Bool }
 
-// `line` is its position in the base.
-pub data LineFlow { line: Size, flow: F64, is_overloaded: Bool }
+// A new line has no position in the base.
+pub data LineFlow { line: Line, position_in_base: Size?, flow: F64, is_overloaded: Bool }
 
 // What one block of the report shows.
 pub type Block {
@@ -21,7 +22,12 @@ pub type Block {
   pub readonly flows: List<LineFlow>,
 }
 
-pub type Failure = unsolved(Unsolved) | mismatch(Mismatch) | out_of_memory
+pub type Failure =
+  | joined_references(TwoReferences)
+  | unsolved(Unsolved)
+  | mismatch(Mismatch)
+  | out_of_memory
+
 pub type Outcome = solved(Block) | failed(Failure)
 
 fn is_overloaded(line: Line, flow: F64, tolerance: Tolerance) -> Bool {
@@ -73,19 +79,20 @@ pub fn solve(base: Network, saved: [Size], changes: Changes, tolerance: Toleranc
       and is_balanced(changed, block.trial.solution.flows, limit)
   }
 
-  claim if result is :solved(block) {
+  claim if result is :solved(block) and changes.lines_in.is_empty() {
     operation_count(changed, block.trial.order) <= operation_count(base, saved)
   }
 
   // Each line in service has its own flow, and is overloaded by its own rating.
   spec kept = range_list(0, base.lines.size).filter(line => not changes.lines_out.has(line))
   claim if result is :solved(block) {
-    block.flows.size == kept.size == block.trial.solution.flows.size
+    block.flows.size == kept.size + changes.lines_in.size == block.trial.solution.flows.size
       and every at, row in block.flows {
-        row.line == kept[at]
+        row.position_in_base == kept.get(at)
+          and identical(row.line, changes.lines_from(base)[at])
           and identical(row.flow, block.trial.solution.flows[at])
           and row.is_overloaded
-            == (base.lines[row.line].rating is some(rating) and row.flow.abs() > rating + tolerance)
+            == (row.line.rating is some(rating) and row.flow.abs() > rating + tolerance)
       }
   }
 
@@ -96,7 +103,7 @@ pub fn solve(base: Network, saved: [Size], changes: Changes, tolerance: Toleranc
     has_solver_failed(changed, limit) or reason == :overflow
   }
 
-  network = changes.applied_to(base)
+  network = changes.applied_to(base) catch pair { return :failed(:joined_references(pair)) }
   order = saved.filter(junction => not network.is_reference[junction])
   proof operations.never_rise(network, base, saved)
   trial = Trial.run(network, order, max_imbalance(tolerance)) catch e {
@@ -114,9 +121,10 @@ pub fn solve(base: Network, saved: [Size], changes: Changes, tolerance: Toleranc
   }
 
   in_service = changes.in_service(base)
-  flows = List.filled_by(in_service.size, at => {
-    (line, flow) = (in_service[at], trial.solution.flows[at])
-    LineFlow { line, flow, is_overloaded: is_overloaded(base.lines[line], flow, tolerance) }
+  flows = List.filled_by(network.lines.size, at => {
+    (line, flow) = (network.lines[at], trial.solution.flows[at])
+    position_in_base = in_service.get(at)  // The new lines come after those.
+    LineFlow { line, position_in_base, flow, is_overloaded: is_overloaded(line, flow, tolerance) }
   })
 
   :solved(Block { trial, islands, flows })

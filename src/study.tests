@@ -53,7 +53,8 @@ test "a part that's cut off takes its first junction, which leaves the order" {
   expect outcome.exit_code() == 1
 
   block = solved(outcome)
-  expect block.trial.order == [3, 4, 2] and block.flows.map(row => row.line) == [0, 2, 3]
+  expect block.trial.order == [3, 4, 2]
+    and block.flows.map(row => row.position_in_base) == [0, 2, 3]
   expect block.islands.map(island => (island.reference, island.is_cut_off))
     == [(0, false), (1, true)]
 }
@@ -62,7 +63,7 @@ test "each island keeps the base's reference, or else is cut off and takes its f
   base = network_of_either_kind(seed)
   changes = random_changes(base, seed)
   block = solved(solve(base, random_order(base, seed), changes, 0.001))
-  lines = block.flows.map(row => base.lines[row.line])
+  lines = block.flows.map(row => row.line)
   expect block.islands.sum(island => island.junction_count) == base.junctions.size
   for island in block.islands {
     members = island_of(island.reference, lines).keys().sorted()
@@ -87,4 +88,48 @@ test "a case costs what the model says, and never more operations than the base"
   }
 
   expect solution.extra_terms == model.extra_terms and solution.operations == model.operations
+}
+
+fn tie(from: Size, to: Size) -> Line { Line { from, to, reactance: 0.5 } }
+
+test "a new line joins a part up again, comes last, and is overloaded by its own rating" {
+  base = network_file.parse("junction a 0\njunction b -1\njunction c -8\nline b c 1\nline a b 1")
+  rated = Line { ..tie(2, 0), rating: 7.0 }
+  block = solved(solve(base, [2, 1], Changes { lines_out: Set.of([0]), lines_in: [rated] }, 0.001))
+  expect block.islands.map(island => (island.junction_count, island.is_cut_off)) == [(3, false)]
+  expect block.flows == [
+    LineFlow { line: base.lines[1], position_in_base: 1, flow: 1.0, is_overloaded: false },
+    LineFlow { line: rated, position_in_base: none, flow: -8.0, is_overloaded: true },
+  ]
+}
+
+// The references are 0 and 3, and neither is marked.
+fn two_islands() -> Network { network_of(5, [(0, 1), (1, 2), (3, 4)]) }
+
+test "a part that moves to another island takes its reference, even one that's later in the file" {
+  changes = Changes { lines_out: Set.of([0]), lines_in: [tie(2, 4)] }
+  block = solved(solve(two_islands(), [4, 2, 1], changes, 0.001))
+  expect block.trial.order == [4, 2, 1]
+  expect block.islands.map(island => (island.reference, island.junction_count, island.is_cut_off))
+    == [(0, 1, false), (3, 4, false)]
+}
+
+test "parts that are only joined to each other are cut off as one" {
+  changes = Changes { lines_out: Set.of([1, 2]), lines_in: [tie(4, 2)] }
+  block = solved(solve(two_islands(), [4, 2, 1], changes, 0.001))
+  expect block.trial.order == [4, 1]
+  expect block.islands.map(island => (island.reference, island.junction_count, island.is_cut_off))
+    == [(0, 2, false), (2, 2, true), (3, 1, false)]
+}
+
+test "a case that joins two of the base's references fails, and never reaches the solver" {
+  changes = each(
+    Changes { lines_in: [tie(3, 0)] },
+    Changes { lines_in: [tie(2, 4)] },
+    Changes { lines_out: Set.of([1]), lines_in: [tie(2, 4), tie(0, 2)] },
+  )
+
+  expect solve(two_islands(), [4, 2, 1], changes, 0.001)
+    is :failed(:joined_references(TwoReferences { first: 0, second: 3 }))
+  expect Legacy.solve never called
 }

@@ -13,6 +13,8 @@ fn three_decimals(megawatts: F64) -> Text {
 
 fn why_failed(base: Network, failure: Failure) -> Text {
   match failure {
+    :joined_references(pair) =>
+      "it joins the references {name_of(base, pair.first)} and {name_of(base, pair.second)}"
     :unsolved(reason) => report.why_unsolved(base, reason)
     :mismatch(mismatch) => report.why_mismatched(mismatch)
     :out_of_memory => report.out_of_memory
@@ -26,18 +28,19 @@ fn island_row(base: Network, island: Island) -> Text {
   "  Island {name_of(base, island.reference)}: {junctions}, net {net} MW{cut_off}\n"
 }
 
-// Its two ends, and its number if it has parallel lines.
-fn line_name(base: Network, routes: Routes, position: Size) -> Text {
-  line = base.lines[position]
+// Its two ends, and then `new`, or its number if it has parallel lines in the base.
+fn line_name(base: Network, routes: Routes, row: LineFlow) -> Text {
+  line = row.line
   ends = "{name_of(base, line.from)} {name_of(base, line.to)}"
+  position = row.position_in_base else return "{ends} new"
   parallel = routes.between(line.from, line.to)
   if parallel.size == 1 { return ends }
   "{ends} {parallel.partition_point(other => other < position) + 1}"
 }
 
 fn line_row(base: Network, routes: Routes, row: LineFlow) -> Text {
-  var text = "  Line {line_name(base, routes, row.line)}: {three_decimals(row.flow)} MW"
-  if row.is_overloaded and base.lines[row.line].rating is some(rating) {
+  var text = "  Line {line_name(base, routes, row)}: {three_decimals(row.flow)} MW"
+  if row.is_overloaded and row.line.rating is some(rating) {
     text.add(", over its rating of {three_decimals(rating)}")
   }
 
