@@ -2,12 +2,14 @@
 //
 //   case NAME
 //   out FROM TO [N]
+//   in FROM TO REACTANCE [RATING]
 //   power JUNCTION MW
 //
 // A change belongs to the case above it.
 import ./changes { Changes }
 import ./network { Network }
-import ./routes { Routes }
+import ./network_file { NamedLine }
+import ./routes { Routes, ends }
 import ./statements { Problem, parse_number }
 
 pub data Case { name: Text, changes: Changes = Changes {} }
@@ -36,6 +38,14 @@ fn Case.take_out(edit self, names: Names, from: Str, to: Str, number: Int?) {
   @changes.lines_out.add(line)
 }
 
+// `joined` has the ends of the lines that this case has put in so far.
+fn Case.put_in(edit self, names: Names, edit joined: Set<(Size, Size)>, named: NamedLine) {
+  line = named.resolve(names.junctions)
+  if joined.has(ends(line.from, line.to)) { fail Problem.in_twice(named.from, named.to) }
+  joined.add(ends(line.from, line.to))
+  @changes.lines_in.push(line)
+}
+
 fn Case.set_power(edit self, names: Names, name: Str, power: F64) {
   junction = names.junction(name)
   if @changes.powers.has(junction) { fail Problem.power_twice(name) }
@@ -48,18 +58,23 @@ fn current(cases: [Case]) -> edit Case fails Problem {
 
 pub fn parse(text: Str, base: Network, routes: Routes) -> List<Case> {
   names = Names { junctions: base.positions_by_name(), routes }
-  var cases = List<Case>(), case_names = Set<Text>()
+  var cases = List<Case>(), case_names = Set<Text>(), joined = Set<(Size, Size)>()
   statements.for_each(text, (_, words) => match words {
     ["case", name] => {
       if case_names.has(name) { fail Problem.repeated_case(name) }
       case_names.add(name)
       cases.push(Case { name })
+      joined = Set()
     }
     ["out", from, to] => current(edit cases).take_out(names, from, to, none)
     ["out", from, to, digits] => {
       number = digits.parse_digits(10) else fail Problem.not_a_line_number(digits)
       current(edit cases).take_out(names, from, to, number)
     }
+    ["in", from, to, reactance] =>
+      current(edit cases).put_in(names, edit joined, NamedLine.parse(from, to, reactance, none))
+    ["in", from, to, reactance, rating] =>
+      current(edit cases).put_in(names, edit joined, NamedLine.parse(from, to, reactance, rating))
     ["power", name, power] => current(edit cases).set_power(names, name, parse_number(power))
     else => fail Problem.not_a_case_statement
   })

@@ -31,7 +31,7 @@ data Options {
   flows: Bool,       // list every line's flow
   save: cli.File?,   // write the order to use, with one junction on each line
   order: cli.File?,  // study the network in this saved order
-  cases: cli.File?,  // with --order, study these outages and powers too
+  cases: cli.File?,  // with --order, study these outages, new lines and powers too
 }
   where order is none or save is none, "--save can't be used with --order",
     cases is none or order is not none, "--cases needs --order"
@@ -197,7 +197,7 @@ fn print_blocks(
       and identical(tolerance, options.tolerance)
       and done <= cases.size
       and if done == 0 {
-        changes.lines_out.is_empty() and changes.powers.is_empty()
+        changes.lines_out.is_empty() and changes.lines_in.is_empty() and changes.powers.is_empty()
       } else {
         identical(changes, cases[done - 1].changes)
       }

@@ -563,7 +563,10 @@ test "a block that fails a check or runs out of memory takes one line too" with 
 test "each mistake in the cases is explained, before any report" with scenarios {
   (statements, message) = each(
     ("case which\nout Dam Mill", "several lines join Dam and Mill, so add this one's number"),
-    ("\nout Dam", "expected `case NAME`, `out FROM TO [N]` or `power JUNCTION MW`"),
+    (
+      "\nout Dam",
+      "expected `case NAME`, `out FROM TO [N]`, `in FROM TO REACTANCE [RATING]` or `power JUNCTION MW`",
+    ),
     ("\nout Dam Mill one", "one isn't a line's number, such as 1 or 2"),
     ("\ncase fine", "there's already a case named fine"),
     ("\nout Dam Quay", "there's no line between Dam and Quay"),
@@ -596,6 +599,203 @@ test "no name in a study can send control characters to the terminal" with scena
     write_file("cases", "case \x1b[2Jquiet\ncase \x1b[2Jquiet")
     message = run_command("--order order --cases cases net").stderr
     expect message.contains("quiet") and not message.has(0x1b)
+  })
+}
+
+// Cases with new lines.
+
+fn expect_on_coast(options: Str, cases: Str, expected: CommandResult) {
+  with_coast(() => {
+    write_file("cases", cases)
+    expect run_command("--order order --cases cases {options} net") == expected
+  })
+}
+
+test "a new line can cure an outage, or be overloaded itself" with scenarios {
+  cases = """
+    case storm
+    out Market Shore
+
+    case tie
+    out Market Shore
+    in Quay Works 0.1 40  # the open tie
+
+    case strong-tie
+    in Works Quay 0.1 50
+    out Market Shore
+
+    """
+
+  expected = """
+    Base: 0 extra terms, 21 operations
+      Island Dam: 6 junctions, net -200.000 MW
+
+    Case storm: 0 extra terms, 12 operations
+      Island Dam: 4 junctions, net -150.000 MW
+      Island Shore: 2 junctions, net -50.000 MW, cut off
+
+    Case tie: 1 extra term, 26 operations
+      Island Dam: 6 junctions, net -200.000 MW
+      Line Quay Works new: -50.000 MW, over its rating of 40.000
+
+    Case strong-tie: 1 extra term, 26 operations
+      Island Dam: 6 junctions, net -200.000 MW
+
+    """
+
+  expect_on_coast("", cases, CommandResult { exit_code: 1, stdout: expected })
+}
+
+test "--flows lists new lines last, in their own case alone, and renumbers nothing" with scenarios {
+  cases = "case both\nin Quay Shore 0.1\nin Dam Mill 0.05 50\ncase after\n"
+  expected = """
+    Base: 0 extra terms, 21 operations
+      Island Dam: 6 junctions, net -200.000 MW
+      Line Dam Mill 1: 68.889 MW
+      Line Mill Dam 2: -68.889 MW
+      Line Mill Market: 77.778 MW
+      Line Market Works: -22.222 MW
+      Line Dam Works: 62.222 MW
+      Line Market Shore: 50.000 MW
+      Line Shore Quay: 30.000 MW
+
+    Case both: 0 extra terms, 21 operations
+      Island Dam: 6 junctions, net -200.000 MW
+      Line Dam Mill 1: 36.471 MW
+      Line Mill Dam 2: -36.471 MW
+      Line Mill Market: 85.882 MW
+      Line Market Works: -14.118 MW
+      Line Dam Works: 54.118 MW
+      Line Market Shore: 50.000 MW
+      Line Shore Quay: 15.000 MW
+      Line Quay Shore new: -15.000 MW
+      Line Dam Mill new: 72.941 MW, over its rating of 50.000
+
+    Case after: 0 extra terms, 21 operations
+      Island Dam: 6 junctions, net -200.000 MW
+      Line Dam Mill 1: 68.889 MW
+      Line Mill Dam 2: -68.889 MW
+      Line Mill Market: 77.778 MW
+      Line Market Works: -22.222 MW
+      Line Dam Works: 62.222 MW
+      Line Market Shore: 50.000 MW
+      Line Shore Quay: 30.000 MW
+
+    """
+
+  expect_on_coast("--flows", cases, CommandResult { exit_code: 1, stdout: expected })
+}
+
+test "out and in between the same two junctions replace a line" with scenarios {
+  cases = "case rebuilt\nin Shore Quay 0.05 45\nout Quay Shore\npower Quay -45\n"
+  expected = """
+    Base: 0 extra terms, 21 operations
+      Island Dam: 6 junctions, net -200.000 MW
+      Line Dam Mill 1: 68.889 MW
+      Line Mill Dam 2: -68.889 MW
+      Line Mill Market: 77.778 MW
+      Line Market Works: -22.222 MW
+      Line Dam Works: 62.222 MW
+      Line Market Shore: 50.000 MW
+      Line Shore Quay: 30.000 MW
+
+    Case rebuilt: 0 extra terms, 21 operations
+      Island Dam: 6 junctions, net -215.000 MW
+      Line Dam Mill 1: 73.889 MW
+      Line Mill Dam 2: -73.889 MW
+      Line Mill Market: 87.778 MW
+      Line Market Works: -27.222 MW
+      Line Dam Works: 67.222 MW
+      Line Market Shore: 65.000 MW
+      Line Shore Quay new: 45.000 MW
+
+    """
+
+  expect_on_coast("--flows", cases, CommandResult { stdout: expected })
+}
+
+test "the terms and operations include the new lines" with scenarios {
+  cases = "case ring\nin Mill Quay 0.2\ncase direct\nin Dam Quay 0.2\n"
+  expected = """
+    Base: 0 extra terms, 21 operations
+      Island Dam: 6 junctions, net -200.000 MW
+
+    Case ring: 1 extra term, 31 operations
+      Island Dam: 6 junctions, net -200.000 MW
+
+    Case direct: 0 extra terms, 21 operations
+      Island Dam: 6 junctions, net -200.000 MW
+
+    """
+
+  expect_on_coast("", cases, CommandResult { stdout: expected })
+}
+
+test "a new line that cancels another fails just its own case" with scenarios {
+  cases = "case cancels\nin Shore Quay -0.1\ncase next\nin Shore Quay 0.1\n"
+  expected = """
+    Base: 0 extra terms, 21 operations
+      Island Dam: 6 junctions, net -200.000 MW
+
+    Case cancels fails: it meets a zero pivot at junction Quay
+
+    Case next: 0 extra terms, 21 operations
+      Island Dam: 6 junctions, net -200.000 MW
+
+    """
+
+  expect_on_coast("", cases, CommandResult { exit_code: 3, stdout: expected })
+}
+
+test "each mistake with a new line is explained, before any report" with scenarios {
+  (cases, message) = each(
+    (
+      "case twice\nin Works Quay 0.1\nin Quay Works 0.2\n",
+      "cases:3: this case already puts in a line between Quay and Works",
+    ),
+    (
+      "case fine\nin Works Quay 0.1\ncase short\nin Works Quay 0\n",
+      "cases:4: a line's reactance can't be 0",
+    ),
+    (
+      "case undone\nin Works Quay 0.1\nout Works Quay\n",
+      "cases:3: there's no line between Works and Quay",
+    ),
+  )
+
+  expect_on_coast("", cases, refusal(2, message))
+}
+
+test "a case can move a load to another island, but fails if it joins their references"
+    with scenarios {
+  mark = each("", "reference")
+  network = """
+    junction Dam 0 {mark}
+    junction Mill -60
+    junction Wind 5 {mark}
+    junction Farm -10
+    line Dam Mill 0.1
+    line Wind Farm 0.1 50
+    """
+
+  expected = """
+    Base: 0 extra terms, 2 operations
+      Island Dam: 2 junctions, net -60.000 MW
+      Island Wind: 2 junctions, net -5.000 MW
+
+    Case joined fails: it joins the references Dam and Wind
+
+    Case moved: 0 extra terms, 6 operations
+      Island Dam: 1 junction, net 0.000 MW
+      Island Wind: 3 junctions, net -65.000 MW
+      Line Wind Farm: 70.000 MW, over its rating of 50.000
+
+    """
+
+  with_order(network, "Mill\nFarm\n", () => {
+    write_file("cases", "case joined\nin Farm Mill 0.1\ncase moved\nin Farm Mill 0.1\nout Dam Mill")
+    expect run_command("--order order --cases cases net")
+      == CommandResult { exit_code: 3, stdout: expected }
   })
 }
 

@@ -7,11 +7,27 @@ import ./legacy { Line, Rating }
 import ./network { Junction, Network }
 import ./statements { BadFile, Problem, parse_number }
 
-type NamedLine { from: Text, to: Text, reactance: F64, rating: Rating? = none }
+// A line as a statement gives it, here or in a case.
+pub type NamedLine {
+  pub readonly from: Text,
+  pub readonly to: Text,
+  reactance: F64,
+  rating: Rating?,
+}
+
 type Statement = junction(Junction) | line(NamedLine)
 
 fn parse_rating(word: Str) -> Rating {
   Rating.of(parse_number(word)) else fail Problem.rating_not_positive
+}
+
+pub fn NamedLine.parse(from: Str, to: Str, reactance: Str, rating: Str?) -> NamedLine {
+  NamedLine {
+    from,
+    to,
+    reactance: parse_number(reactance),
+    rating: rating.map(word => parse_rating(word)),
+  }
 }
 
 fn parse_statement(words: [Str]) -> Statement {
@@ -19,19 +35,13 @@ fn parse_statement(words: [Str]) -> Statement {
     ["junction", name, power] => :junction(Junction { name, power: parse_number(power) })
     ["junction", name, power, "reference"] =>
       :junction(Junction { name, power: parse_number(power), is_marked_reference: true })
-    ["line", from, to, reactance] =>
-      :line(NamedLine { from, to, reactance: parse_number(reactance) })
-    ["line", from, to, reactance, rating] => :line(NamedLine {
-      from,
-      to,
-      reactance: parse_number(reactance),
-      rating: parse_rating(rating),
-    })
+    ["line", from, to, reactance] => :line(NamedLine.parse(from, to, reactance, none))
+    ["line", from, to, reactance, rating] => :line(NamedLine.parse(from, to, reactance, rating))
     else => fail Problem.not_a_statement
   }
 }
 
-fn NamedLine.resolve(self, positions: Map<Text, Size>) -> Line {
+pub fn NamedLine.resolve(self, positions: Map<Text, Size>) -> Line {
   from = positions.get(@from) else fail Problem.unknown_junction(@from)
   to = positions.get(@to) else fail Problem.unknown_junction(@to)
   if from == to { fail Problem.line_to_itself(@from) }

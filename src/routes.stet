@@ -3,7 +3,8 @@ import ./network { Network }
 
 pub type Routes { by_ends: Map<(Size, Size), List<Size>> }
 
-fn ends(a: Size, b: Size) -> (Size, Size) { (min(a, b), max(a, b)) }
+// The same for a and b either way round.
+pub fn ends(a: Size, b: Size) -> (Size, Size) { (min(a, b), max(a, b)) }
 
 pub fn Routes.new(network: Network) -> Routes {
   var by_ends = Map<(Size, Size), List<Size>>()

@@ -22,6 +22,7 @@ pub type Problem =
   | unknown_line_number(Text, Text, Int)
   | ambiguous_line(Text, Text)
   | out_twice(Text, Text)
+  | in_twice(Text, Text)
   | power_twice(Text)
 
 pub fn Problem.message(self) -> Text {
@@ -37,7 +38,7 @@ pub fn Problem.message(self) -> Text {
     :second_reference(name, first) => "{name} is in the same island as the reference {first}"
     :not_one_name => "expected one junction's name"
     :listed_twice(name) => "{name} is already in the order"
-    :not_a_case_statement => "expected `case NAME`, `out FROM TO [N]` or `power JUNCTION MW`"
+    :not_a_case_statement => "expected `case NAME`, `out FROM TO [N]`, `in FROM TO REACTANCE [RATING]` or `power JUNCTION MW`"
     :not_a_line_number(word) => "{word} isn't a line's number, such as 1 or 2"
     :change_before_case => "a change can't come before the first `case NAME`"
     :repeated_case(name) => "there's already a case named {name}"
@@ -45,6 +46,7 @@ pub fn Problem.message(self) -> Text {
     :unknown_line_number(from, to, number) => "there's no line {number} between {from} and {to}"
     :ambiguous_line(from, to) => "several lines join {from} and {to}, so add this one's number"
     :out_twice(from, to) => "this case already takes out that line between {from} and {to}"
+    :in_twice(from, to) => "this case already puts in a line between {from} and {to}"
     :power_twice(name) => "this case already changes the power of {name}"
   }
 }
