@@ -1,8 +1,10 @@
 // These tests run the real main, and the real C module, on a simulated machine.
 import server/scenarios { CommandResult, check_all_or_nothing, read_file, run_command, write_file }
+import ./islands
 import ./legacy { Legacy, Solution }
 import ./samples {
-  file_of, network_that_suits_the_old_order, random_changes, random_order, realistic_network,
+  changes_of_either_kind, fields_of, file_of, network_that_suits_the_old_order, random_order,
+  realistic_network,
 }
 
 const valley: [u8] = embed "../examples/valley.txt"
@@ -800,7 +802,8 @@ test "a case can move a load to another island, but fails if it joins their refe
 }
 
 // Returns the statements that make these changes, and a network file that has them written in.
-fn as_case_and_as_network(base: Network, changes: Changes) -> (Text, Text) {
+// There's no such file if they join two references.
+fn as_case_and_as_network(base: Network, changes: Changes) -> (Text, Text?) {
   var case = "", junctions = copy base.junctions, lines = List<legacy.Line>()
   for junction, power in changes.powers {
     case.add("power j{junction} {power}\n")
@@ -820,7 +823,18 @@ fn as_case_and_as_network(base: Network, changes: Changes) -> (Text, Text) {
     case.add("out j{line.to} j{line.from} {number}\n")
   }
 
-  (case, file_of(Network(junctions, lines)))
+  for line in changes.lines_in {
+    lines.push(line)
+    case.add("in {fields_of(line)}\n")
+  }
+
+  // With no new line, the file's own rule has to keep the base's references.
+  if not changes.lines_in.is_empty() {
+    for at, is_reference in base.is_reference { junctions[at].is_marked_reference = is_reference }
+  }
+
+  changed = Network(junctions, lines) catch islands.TwoReferences(_) { return (case, none) }
+  (case, file_of(changed))
 }
 
 // A block's numbers, without the titles, line numbers and "cut off" that depend on the base.
@@ -830,15 +844,22 @@ fn figures_of(block: Str) -> List<Text> {
 
 test "each case reads as the network with just its changes written in" (seed: u32) with scenarios {
   base = realistic_network(seed)
-  variants =
-    List.filled_by(3, i => as_case_and_as_network(base, random_changes(base, seed ^ u32(i))))
+  variants = List.filled_by(
+    3,
+    i => as_case_and_as_network(base, changes_of_either_kind(base, seed ^ u32(i))),
+  )
   with_order(file_of(base), report.order_file(base, random_order(base, seed)), () => {
     write_file("cases", List.filled_by(3, i => "case c{i}\n{variants[i].0}").join(""))
     printed = run_command("--order order --cases cases --flows net").stdout
     blocks = printed.split_text("\n\n").list()
     expect blocks.size == 4
     for i, variant in variants {
-      write_file("changed", variant.1)
+      changed = variant.1 else {
+        expect blocks[i + 1].starts_with("Case c{i} fails: it joins the references j")
+        continue
+      }
+
+      write_file("changed", changed)
       expect figures_of(blocks[i + 1])
         == figures_of(run_command("--order order --flows changed").stdout)
     }

@@ -96,6 +96,12 @@ pub fn network_that_suits_the_old_order() -> Network {
   ])
 }
 
+// What follows `line` or `in`.
+pub fn fields_of(line: Line) -> Text {
+  rating = if line.rating is some(limit) { " {limit}" } else { "" }
+  "j{line.from} j{line.to} {line.reactance}{rating}"
+}
+
 pub fn file_of(network: Network) -> Text {
   var text = ""
   for junction in network.junctions {
@@ -103,11 +109,7 @@ pub fn file_of(network: Network) -> Text {
     text.add("junction {junction.name} {junction.power}{mark}\n")
   }
 
-  for line in network.lines {
-    rating = if line.rating is some(limit) { " {limit}" } else { "" }
-    text.add("line j{line.from} j{line.to} {line.reactance}{rating}\n")
-  }
-
+  for line in network.lines { text.add("line {fields_of(line)}\n") }
   text
 }
 
@@ -141,6 +143,21 @@ pub fn random_changes(base: Network, seed: u32) -> Changes {
 
   for junction in 0..base.junctions.size {
     if rng.below(5) == 0 { changes.powers[junction] = 2000.0 * rng.float() - 1000.0 }
+  }
+
+  changes
+}
+
+// The same, or with up to four new lines too, which may be parallel to the base's or join islands.
+pub fn changes_of_either_kind(base: Network, seed: u32) -> Changes {
+  var rng = random.new(seed ^ 0xaaaa), changes = random_changes(base, seed)
+  for _ in 0..each(0, 1 + rng.below(4)) {
+    (from, to) = (rng.below(base.junctions.size), rng.below(base.junctions.size))
+    ends: Set<Size> = Set.of([from, to])
+    if from == to or changes.lines_in.any(line => Set.of([line.from, line.to]) == ends) { continue }
+    var line = Line { from, to, reactance: 0.01 + rng.float() }
+    if rng.below(2) == 0 { line.rating = Rating(1.0 + 500.0 * rng.float()) }
+    changes.lines_in.push(line)
   }
 
   changes

@@ -1,7 +1,10 @@
 import ./legacy { Legacy, Solution }
 import ./model { Model }
 import ./network_file
-import ./samples { island_of, network_of, network_of_either_kind, random_changes, random_order }
+import ./samples {
+  changes_of_either_kind, island_of, network_of, network_of_either_kind, random_changes,
+  random_order,
+}
 
 fn solved(take outcome: Outcome) -> Block {
   :solved(block) = take outcome else panic("it should be solved")
@@ -61,9 +64,23 @@ test "a part that's cut off takes its first junction, which leaves the order" {
 
 test "each island keeps the base's reference, or else is cut off and takes its first" (seed: u32) {
   base = network_of_either_kind(seed)
-  changes = random_changes(base, seed)
-  block = solved(solve(base, random_order(base, seed), changes, 0.001))
-  lines = block.flows.map(row => row.line)
+  changes = changes_of_either_kind(base, seed)
+  var lines = List<Line>()
+  for at, line in base.lines {
+    if not changes.lines_out.has(at) { lines.push(line) }
+  }
+
+  lines.extend(changes.lines_in)
+  outcome = solve(base, random_order(base, seed), changes, 0.001)
+  joins_references = lines.any(line => {
+    island_of(line.from, lines).count(junction => base.is_reference[junction]) > 1
+  })
+
+  expect (outcome is :failed(:joined_references(_))) == joins_references
+  if joins_references { return }
+
+  block = solved(outcome)
+  expect block.flows.map(row => row.line) == lines
   expect block.islands.sum(island => island.junction_count) == base.junctions.size
   for island in block.islands {
     members = island_of(island.reference, lines).keys().sorted()

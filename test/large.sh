@@ -80,6 +80,13 @@ awk '
 sed -n '2,/^$/p' out | grep . > base
 sed '1,/^Case quiet/d' out | cmp - base
 
+# Replacing every line by a new one just like it changes nothing but their names. This is slow if
+# each `in` looks at all the others.
+awk 'BEGIN { print "case rebuilt" } $1 == "line" { print "in", $2, $3, $4 "\nout", $2, $3 }' continent > cases
+"$PROGRAM" --order order --cases cases --flows continent > out
+sed '/^  Line/s/:/ new:/' base > expected
+sed '1,/^Case rebuilt/d' out | cmp - expected
+
 # One hub with 200,000 spokes, which is slow if each step looks at all of the hub's connections.
 awk 'BEGIN {
   print "junction 0 0\njunction 1 0\nline 0 1 0.01"
