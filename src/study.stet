@@ -12,8 +12,18 @@ import ./trial { Mismatch, Trial, has_solver_failed }
 // `net_power` is the sum of its junctions' powers, including the reference's own.
 pub data Island { reference: Size, junction_count: Size, net_power: F64, is_cut_off: Bool }
 
-// A new line has no position in the base.
-pub data LineFlow { line: Line, position_in_base: Size?, flow: F64, is_overloaded: Bool }
+// A line's position in the base, or a new line. There's a row for every line, so the box saves
+// room.
+pub type CaseLine = of_base(Size) | new(Box<Line>)
+
+pub fn CaseLine.line_in(self, base: Network) -> Line {
+  match self {
+    :of_base(position) => base.lines[position]
+    :new(line) => line.value
+  }
+}
+
+pub data LineFlow { line: CaseLine, flow: F64, is_overloaded: Bool }
 
 // What one block of the report shows.
 pub type Block {
@@ -88,11 +98,14 @@ pub fn solve(base: Network, saved: [Size], changes: Changes, tolerance: Toleranc
   claim if result is :solved(block) {
     block.flows.size == kept.size + changes.lines_in.size == block.trial.solution.flows.size
       and every at, row in block.flows {
-        row.position_in_base == kept.get(at)
-          and identical(row.line, changes.lines_from(base)[at])
+        line = changes.lines_from(base)[at]
+        match row.line {
+          :of_base(position) => at < kept.size and position == kept[at]
+          :new(new_line) => at >= kept.size and identical(new_line.value, line)
+        }
           and identical(row.flow, block.trial.solution.flows[at])
           and row.is_overloaded
-            == (row.line.rating is some(rating) and row.flow.abs() > rating + tolerance)
+            == (line.rating is some(rating) and row.flow.abs() > rating + tolerance)
       }
   }
 
@@ -123,8 +136,11 @@ pub fn solve(base: Network, saved: [Size], changes: Changes, tolerance: Toleranc
   in_service = changes.in_service(base)
   flows = List.filled_by(network.lines.size, at => {
     (line, flow) = (network.lines[at], trial.solution.flows[at])
-    position_in_base = in_service.get(at)  // The new lines come after those.
-    LineFlow { line, position_in_base, flow, is_overloaded: is_overloaded(line, flow, tolerance) }
+    LineFlow {
+      line: if at < in_service.size { :of_base(in_service[at]) } else { :new(Box.of(line)) },
+      flow,
+      is_overloaded: is_overloaded(line, flow, tolerance),
+    }
   })
 
   :solved(Block { trial, islands, flows })

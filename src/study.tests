@@ -57,7 +57,7 @@ test "a part that's cut off takes its first junction, which leaves the order" {
 
   block = solved(outcome)
   expect block.trial.order == [3, 4, 2]
-    and block.flows.map(row => row.position_in_base) == [0, 2, 3]
+    and block.flows.map(row => row.line) == [:of_base(0), :of_base(2), :of_base(3)]
   expect block.islands.map(island => (island.reference, island.is_cut_off))
     == [(0, false), (1, true)]
 }
@@ -80,7 +80,7 @@ test "each island keeps the base's reference, or else is cut off and takes its f
   if joins_references { return }
 
   block = solved(outcome)
-  expect block.flows.map(row => row.line) == lines
+  expect block.flows.map(row => row.line.line_in(base)) == lines
   expect block.islands.sum(island => island.junction_count) == base.junctions.size
   for island in block.islands {
     members = island_of(island.reference, lines).keys().sorted()
@@ -115,8 +115,8 @@ test "a new line joins a part up again, comes last, and is overloaded by its own
   block = solved(solve(base, [2, 1], Changes { lines_out: Set.of([0]), lines_in: [rated] }, 0.001))
   expect block.islands.map(island => (island.junction_count, island.is_cut_off)) == [(3, false)]
   expect block.flows == [
-    LineFlow { line: base.lines[1], position_in_base: 1, flow: 1.0, is_overloaded: false },
-    LineFlow { line: rated, position_in_base: none, flow: -8.0, is_overloaded: true },
+    LineFlow { line: :of_base(1), flow: 1.0, is_overloaded: false },
+    LineFlow { line: :new(Box.of(rated)), flow: -8.0, is_overloaded: true },
   ]
 }
 

@@ -1,10 +1,11 @@
 // Puts a study into words, a block at a time.
 import printf
 import ./cases_file { Case }
+import ./legacy { Line }
 import ./network { Network }
 import ./report { name_of }
 import ./routes { Routes }
-import ./study { Failure, Island, LineFlow, Outcome }
+import ./study { CaseLine, Failure, Island, LineFlow, Outcome }
 
 fn three_decimals(megawatts: F64) -> Text {
   text = megawatts.to_fixed(3)
@@ -28,19 +29,19 @@ fn island_row(base: Network, island: Island) -> Text {
   "  Island {name_of(base, island.reference)}: {junctions}, net {net} MW{cut_off}\n"
 }
 
-// Its two ends, and then `new`, or its number if it has parallel lines in the base.
-fn line_name(base: Network, routes: Routes, row: LineFlow) -> Text {
-  line = row.line
-  ends = "{name_of(base, line.from)} {name_of(base, line.to)}"
-  position = row.position_in_base else return "{ends} new"
+// What follows a line's two ends: `new`, or its number if it has parallel lines in the base.
+fn suffix(routes: Routes, case_line: CaseLine, line: Line) -> Text {
+  :of_base(position) = case_line else return " new"
   parallel = routes.between(line.from, line.to)
-  if parallel.size == 1 { return ends }
-  "{ends} {parallel.partition_point(other => other < position) + 1}"
+  if parallel.size == 1 { return "" }
+  " {parallel.partition_point(other => other < position) + 1}"
 }
 
 fn line_row(base: Network, routes: Routes, row: LineFlow) -> Text {
-  var text = "  Line {line_name(base, routes, row)}: {three_decimals(row.flow)} MW"
-  if row.is_overloaded and row.line.rating is some(rating) {
+  line = row.line.line_in(base)
+  ends = "{name_of(base, line.from)} {name_of(base, line.to)}"
+  var text = "  Line {ends}{suffix(routes, row.line, line)}: {three_decimals(row.flow)} MW"
+  if row.is_overloaded and line.rating is some(rating) {
     text.add(", over its rating of {three_decimals(rating)}")
   }
 
