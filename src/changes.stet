@@ -1,4 +1,5 @@
 // What a case changes in the base network, and the network that results.
+import ./islands { TwoReferences, is_split }
 import ./legacy { Line }
 import ./network { Junction, Network }
 import ./operations { is_within }
@@ -35,6 +36,13 @@ pub spec fn Changes.lead_to(self, base: Network, network: Network) -> Bool {
     }
 }
 
+// Whether these are two of the base's references, which the changes leave in one island.
+pub spec fn Changes.joins(self, base: Network, pair: TwoReferences) -> Bool {
+  pair.are_in_one_island(base.junctions.size, @lines_from(base))
+    and base.is_reference[pair.first]
+    and base.is_reference[pair.second]
+}
+
 // The base's references have to stay, since the saved order has no turn for them. So each is
 // marked, or a new line could bring an earlier junction into its island. Fails if two end up in one
 // island.
@@ -46,7 +54,20 @@ pub fn Changes.applied_to(self, base: Network) -> Network {
     }
   }
 
+  claim if fails { fails TwoReferences(pair) and @joins(base, pair) }
+  claim if succeeds {
+    every pair: TwoReferences { not @joins(base, pair) }
+  }
+
   claim if @lines_in.is_empty() { succeeds and is_within(result, base) }
+
+  // With no new line, the marks make no difference: each reference is the one that the file would
+  // give.
+  claim if @lines_in.is_empty() and succeeds {
+    every junction, reference in result.references {
+      base.junctions[reference].is_marked_reference or reference <= junction
+    }
+  }
 
   junctions = List.filled_by(base.junctions.size, at => Junction {
     ..base.junctions[at],
@@ -54,5 +75,37 @@ pub fn Changes.applied_to(self, base: Network) -> Network {
     is_marked_reference: base.is_reference[at],
   })
 
-  Network(junctions, @in_service(base).map(line => base.lines[line]) + @lines_in)
+  lines = @in_service(base).map(line => base.lines[line]) + @lines_in
+  spec left = lines
+  network = Network(junctions, lines) catch TwoReferences(pair) {
+    prove if @lines_in.is_empty() { false } by { island_stays_apart(base, left, pair.first) }
+    fail pair
+  }
+
+  prove every pair: TwoReferences { not @joins(base, pair) } by {
+    island_stays_apart(network, @lines_from(base), pair.first)
+  }
+
+  prove every junction, reference in network.references {
+    if @lines_in.is_empty() { base.references[junction] == base.references[reference] }
+  } by {
+    if @lines_in.is_empty() {
+      island_stays_apart(base, left, base.references[junction])
+      prove island_of(base, base.references[junction])[reference]
+    }
+  }
+
+  network
+}
+
+spec fn island_of(base: Network, reference: Int) -> [Bool] {
+  base.references.map(other => other == reference)
+}
+
+proof fn island_stays_apart(base: Network, lines: [Line], reference: Int) {
+  require every line in lines {
+    any other in base.lines { identical(line, other) }
+  }
+
+  claim is_split(island_of(base, reference), lines)
 }

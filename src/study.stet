@@ -111,6 +111,16 @@ pub fn solve(base: Network, saved: [Size], changes: Changes, tolerance: Toleranc
 
   claim if result is :solved(block) { are_islands_of(block.islands, changed, base) }
 
+  // A case that leaves two of the base's references in one island is never solved, and no other is
+  // said to. One with no new line never does.
+  claim every pair: TwoReferences {
+    if changes.joins(base, pair) { result is :failed(:joined_references(_)) }
+  }
+
+  claim if result is :failed(:joined_references(pair)) {
+    changes.joins(base, pair) and not changes.lines_in.is_empty()
+  }
+
   // A block is only called unsolvable if the solver failed, or a net power overflowed.
   claim if result is :failed(:unsolved(reason)) {
     has_solver_failed(changed, limit) or reason == :overflow
@@ -118,7 +128,12 @@ pub fn solve(base: Network, saved: [Size], changes: Changes, tolerance: Toleranc
 
   network = changes.applied_to(base) catch pair { return :failed(:joined_references(pair)) }
   order = saved.filter(junction => not network.is_reference[junction])
-  proof operations.never_rise(network, base, saved)
+  prove if changes.lines_in.is_empty() {
+    operation_count(network, order) <= operation_count(base, saved)
+  } by {
+    operations.never_rise(network, base, saved)
+  }
+
   trial = Trial.run(network, order, max_imbalance(tolerance)) catch e {
     return :failed(match e {
       Unsolved(reason) => :unsolved(reason)
