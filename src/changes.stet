@@ -43,9 +43,9 @@ pub spec fn Changes.joins(self, base: Network, pair: TwoReferences) -> Bool {
     and base.is_reference[pair.second]
 }
 
-// The base's references have to stay, since the saved order has no turn for them. So each is
-// marked, or a new line could bring an earlier junction into its island. Fails if two end up in one
-// island.
+// The base's references have to stay, since the saved order has no turn for them. So each is marked
+// here, or else an earlier junction that a new line brings into its island would take over. This
+// fails if two of them end up in one island.
 pub fn Changes.applied_to(self, base: Network) -> Network {
   claim if succeeds { @lead_to(base, result) }
   claim if succeeds {
@@ -61,8 +61,7 @@ pub fn Changes.applied_to(self, base: Network) -> Network {
 
   claim if @lines_in.is_empty() { succeeds and is_within(result, base) }
 
-  // With no new line, the marks make no difference: each reference is the one that the file would
-  // give.
+  // With no new line, marking changes nothing. Each reference is marked in the file, or is first.
   claim if @lines_in.is_empty() and succeeds {
     every junction, reference in result.references {
       base.junctions[reference].is_marked_reference or reference <= junction
@@ -78,21 +77,21 @@ pub fn Changes.applied_to(self, base: Network) -> Network {
   lines = @in_service(base).map(line => base.lines[line]) + @lines_in
   spec left = lines
   network = Network(junctions, lines) catch TwoReferences(pair) {
+    // Taking lines out can't join two references.
     prove if @lines_in.is_empty() { false } by { island_stays_apart(base, left, pair.first) }
     fail pair
   }
 
+  // A reference's island in the case parts it from all the others.
   prove every pair: TwoReferences { not @joins(base, pair) } by {
     island_stays_apart(network, @lines_from(base), pair.first)
   }
 
+  // With no new line, a junction's reference comes from its old island.
   prove every junction, reference in network.references {
     if @lines_in.is_empty() { base.references[junction] == base.references[reference] }
   } by {
-    if @lines_in.is_empty() {
-      island_stays_apart(base, left, base.references[junction])
-      prove island_of(base, base.references[junction])[reference]
-    }
+    if @lines_in.is_empty() { island_stays_apart(base, left, base.references[junction]) }
   }
 
   network
