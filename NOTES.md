@@ -49,14 +49,10 @@
 - A reference that's in an order file twice is refused, like any other repeated junction.
 - A cases file is refused, with FILE:LINE, for a malformed statement, a change before the first case,
   a repeated case name, a junction or line that isn't there, or one that a case changes twice.
-- `in FROM TO REACTANCE [RATING]` puts a new line in service, which may be parallel to the base's.
-  It's refused for whatever a network's `line` is, and if the case already has an `in` between those
-  two junctions, either way round.
-- `out` names only the base's lines, by the base's numbers, wherever it stands in the case.
-- A block describes the case with all of its changes made, so a part that `in` joins up again, to any
-  of the base's references, isn't cut off.
-- New lines are listed after the base's, in the case's order, as their statements name them and with
-  `new` in place of a number. They never give a number to a line of the base.
+- An `in` is also refused for whatever a network's `line` is. A second one between the same two
+  junctions in a case is refused at its own line.
+- A new line keeps the names and the direction of its statement, and never gives a number to a line
+  of the base.
 - A case may have no changes, and a cases file no cases.
 - A line with no parallel ones may be given as number 1. A line's number is plain digits.
 - A block lists its islands in their references' file order, and the base's lines in file order. Each

@@ -77,7 +77,14 @@ case storm
 out Shore Quay      # takes out the line between them, named either way round
 out Dam Mill 1      # parallel lines need a number, from 1 in the base's file order
 power Mill -100     # replaces a junction's power
+
+case tie
+out Market Shore
+in Quay Works 0.1 40    # puts in a new line, with a reactance and any rating, as `line` does
 ```
+
+A case's changes may come in any order. A new line may be parallel to the base's, but not to another
+new one. `out` only names the base's lines, so `out` and `in` between two junctions replace a line.
 
 The report has a block for the base, and then one for each case:
 
@@ -86,17 +93,27 @@ Case storm: 0 extra terms, 16 operations
   Island Dam: 5 junctions, net -210.000 MW
   Island Quay: 1 junction, net -30.000 MW, cut off
   Line Mill Dam 2: -138.000 MW, over its rating of 120.000
+
+Case tie: 1 extra term, 26 operations
+  Island Dam: 6 junctions, net -200.000 MW
+  Line Quay Works new: -50.000 MW, over its rating of 40.000
 ```
 
 Each island is listed under its reference, with the sum of its powers, the reference's own included.
-The base's references stay, and a part that's *cut off* from its reference takes its first junction.
+The base's references stay, and a part that's *cut off* from all of them takes its first junction.
 Then come the lines whose flow, either way, exceeds their rating by more than `--tolerance`.
-`--flows` lists every line in service there instead. If the solver fails on a block, the block is
-one line that says why, and the rest still run.
+`--flows` lists every line in service there instead. New lines come last, in the case's order, with
+`new` in place of a number. They're in the counts too, which may then exceed the base's.
+
+If the solver fails on a block, the block is one line that says why, and the rest still run. The same
+goes for a case whose new lines leave two of the base's references in one island, since an island
+has just one, and the saved order has no turn for the other. To study such a tie, put it in the
+network file, with at most one of the two marked, and save a new order.
 
 A study exits with 2 for a bad file or option, before any report. Otherwise it exits with 3 if a block
 failed or a write did, else 1 if anything is overloaded or cut off, else 0. Other codes mean what
 they do above. On the lattice of 90,000 junctions, each case takes about a tenth of a second.
+The order wasn't chosen for new lines, so a case with 1,000 long ones there takes about a minute.
 
 ## How far you can trust it
 
@@ -130,14 +147,18 @@ calls a network unsolvable only if the old order failed on it.
 - The base is solved first, and then each case in turn. All start from the network and the order that
   were read. The old order is never worked out, and no file is written.
 - In each block that's solved, the flows are the solver's answer for the base with just that case's
-  changes written in, whatever cases came before it.
-- Every island of a case has exactly one reference, and the base's all stay. Every other junction is
-  taken exactly once, in the saved sequence, and the prediction is exact for that order.
+  changes written in, and the base's references kept, whatever cases came before it. So a new line
+  is in service in its own case, and in no other.
+- Every island of a solved case has exactly one reference, and the base's all stay. Every other
+  junction is taken exactly once, in the saved sequence, and the prediction is exact for that order.
+- A case fails for joining two of the base's references exactly when its changes leave two in one
+  island. One with no `in` never does, and its references are those that the network file would
+  give with its changes written in.
 - A block has an island for each reference, in file order, and it's cut off exactly when that
   reference isn't one of the base's. A line in service is overloaded exactly when its own flow
-  exceeds its own rating by more than the tolerance.
-- No case takes more operations than the base, as src/operations.stet defines them. That the solver
-  counts them that way is only tested.
+  exceeds its own rating by more than the tolerance. New lines follow the base's, in the case's order.
+- No case without an `in` takes more operations than the base, as src/operations.stet defines them.
+  That the solver counts them that way is only tested.
 - If the report is written in full, the exit code is 3 if a block failed, else 1 if anything is
   overloaded or cut off, else 0.
 
@@ -157,6 +178,7 @@ study, the last two are checked for each block, and one that fails shows no flow
 - That the old order goes by the connections at the start, ties included.
 - That the C has no memory errors, leaks or undefined behavior. test/sanitize.sh runs it under the
   sanitizers on 20,000 random networks, with bad orders, extreme numbers and failing allocations.
-- An island's count of junctions and its net power, and that a block fails only when it should.
+- An island's count of junctions and its net power, and that a block fails for any other reason only
+  when it should.
 - Parsing the files, wording the reports and writing the saved file. That includes keeping the order
-  file's sequence, and finding the line that `out` names.
+  file's sequence, finding the line that `out` names, and giving each `in` to the case above it.
