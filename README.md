@@ -31,6 +31,8 @@ the solver's multiplications and divisions, in elimination and substitution.
 | `--flows` | Lists every line's flow in both orders, in MW, and the difference. |
 | `--save FILE` | Writes the order to use, new or old, with one junction's name on each line. |
 
+If an option is given twice, only the last counts.
+
 It exits with 0 if the new order is adopted, 1 if the old one is kept, 2 for a bad file or option,
 and 3 if it couldn't finish, as when the old order can't solve the network or a write fails. Any
 other code means that it was cut short: 101 if it or the C module crashed, as when the system kills
@@ -117,8 +119,13 @@ The order wasn't chosen for new lines, so a case with 1,000 long ones there take
 
 ## How far you can trust it
 
-**Proved,** for every network on which the command reaches a verdict. What "connected" and "extra
-term" mean is defined in src/elimination.stet, from the network's lines alone.
+The proofs cover what the command does with your options and files once it has parsed them. They
+don't cover the parsing, the C module, the report's wording or the writing of the saved file. So **it
+isn't proved that the flows are right**, and below, "solved" only means that the solver's answer
+passed the checks that are made on every run.
+
+**Proved for a comparison,** whenever it reaches a verdict. What "connected" and "extra term" mean is
+defined in src/elimination.stet, from the network's lines alone.
 - Every island has exactly one reference: the junction that's marked, or else its first.
 - The new order has every junction exactly once, apart from the references, which it never has.
 - Each junction in the new order has the fewest connections of those left at its turn, counting the
@@ -131,18 +138,16 @@ term" mean is defined in src/elimination.stet, from the network's lines alone.
   flow within the tolerance of the old order's on every line. Otherwise the old order is chosen. So
   the chosen order never adds more terms than the old one.
 - If both orders solve it, the verdict is that the flows differ exactly when some line's do.
-- The tolerance and the files are the ones on the command line, and the parser gets the whole file.
-- The exit code is 0 if the new order is adopted, and 1 if the old one is kept.
+- The tolerance and the files are the ones that the options name, and the parser gets the whole file.
+- Unless a write fails, the exit code is 0 if the new order is adopted, and 1 if the old one is kept.
 - The text that `--save` is given to write has just the chosen order's names, in that order. It's
   only written after the system has said that the file isn't the network, and nothing else
   writes a file. With `--save`, the exit code is 0 or 1 only if the save to that file succeeded.
 
-The proofs start from the network as it was parsed, and stop at the C module, at the text that's
-handed to the file, and at the report. They don't say that a verdict is always reached. They do say
-that choosing the references fails only if two in one island are marked, and that the comparison
-calls a network unsolvable only if the old order failed on it.
+It isn't proved that a verdict is always reached. But choosing the references fails only if two in one
+island are marked, and a network is called unsolvable only if the old order failed on it.
 
-**Proved for a study,** with the same start and stops:
+**Proved for a study:**
 - The order that's read has every junction exactly once, apart from the base's references.
 - The base is solved first, and then each case in turn. All start from the network and the order that
   were read. The old order is never worked out, and no file is written.
@@ -155,8 +160,9 @@ calls a network unsolvable only if the old order failed on it.
   island. One with no `in` never does, and its references are those that the network file would
   give with its changes written in.
 - A block has an island for each reference, in file order, and it's cut off exactly when that
-  reference isn't one of the base's. A line in service is overloaded exactly when its own flow
-  exceeds its own rating by more than the tolerance. New lines follow the base's, in the case's order.
+  reference isn't one of the base's.
+- A line in service is called overloaded exactly when the solver's flow for it, either way, exceeds
+  its own rating by more than the tolerance. New lines follow the base's, in the case's order.
 - No case without an `in` takes more operations than the base, as src/operations.stet defines them.
   That the solver counts them that way is only tested.
 - If the report is written in full, the exit code is 3 if a block failed, else 1 if anything is
@@ -170,6 +176,12 @@ study, the last two are checked for each block, and one that fails shows no flow
 - For each order, the flows balance at every junction but the references, to within 0.001 MW, or the
   tolerance if that's larger.
 
+Wrong flows can still pass that last check. REVIEWS.md has an example of each of these:
+- The check rounds too. If a loop's reactances add up to 0, the solver may give absurdly large flows,
+  which pass though they're several MW out of balance.
+- The limit is for each junction, so small errors at many junctions can add up on one line. With
+  thousands of near-zero lines, that can hide an overload, and raising `--tolerance` lets more through.
+
 **Only tested:**
 - That the first two checks pass. The solver's counts of terms and operations match a plain model, on
   random networks in random orders and on every way to connect five junctions.
@@ -180,5 +192,6 @@ study, the last two are checked for each block, and one that fails shows no flow
   sanitizers on 20,000 random networks, with bad orders, extreme numbers and failing allocations.
 - An island's count of junctions and its net power, and that a block fails for any other reason only
   when it should.
-- Parsing the files, wording the reports and writing the saved file. That includes keeping the order
-  file's sequence, finding the line that `out` names, and giving each `in` to the case above it.
+- Parsing the options and files, wording the reports and writing the saved file. That includes keeping
+  the order file's sequence, finding the line that `out` names, and giving each change to the case
+  above it.
