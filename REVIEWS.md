@@ -82,3 +82,79 @@ as one pasted from a spreadsheet's export may. The network is from
 - Chains, trees, ladders and hubs of 300,000 junctions, 1,000 junctions all joined to each other, and
   200,000 small cases. Each took under 3 s.
 - Loops that nearly cancel still give wrong flows that balance, which the owner has accepted.
+
+## 2027-01-07, second review, at b081af1
+
+**I found no new bug.** The code hasn't changed, so the three above are still open.
+
+### More on bug 2 above
+It doesn't need couplers of 1e-9. On this lattice they're 1e-6, and no reactance is above 0.3:
+
+```
+awk 'BEGIN { print "junction Dam 0\nline Dam 0 0.01 48399.995"; s = 1
+  for (i = 0; i < 48400; i++) { s = s * 16807 % 2147483647; print "junction", i, -1
+    x = s % 5 ? (1 + s % 299) / 1000 : 1e-6
+    if (i % 220 && (i < 220 || s % 4)) print "line", i, i - 1, x
+    if (i >= 220 && (i % 220 == 0 || s % 4 == 0 || s % 3 == 0)) print "line", i, i - 220, x } }' > net
+grid-order --save order net
+grid-order --order order --flows net
+```
+
+- *Right answer:* Dam 0 is the only way in, so it carries 48400.000 MW, which is over its rating, and
+  the study exits with 1. Or else the block fails.
+- *What it did:* the comparison said that the flows differ, and kept and saved the old order, which is
+  the less accurate one (48399.989 MW, against the new order's 48399.999). The study then showed
+  48399.989 MW, with no overload and no warning, and exited with 0.
+
+### For the owner to decide
+- **Should a case look cured when its tie leads to a junction that has no supply?** Below, Farm is a
+  load with no lines, so it's its own reference. `out Dam Mill` with `in Mill Farm 0.1` parts every
+  load from Dam. Yet nothing is cut off, the new line carries 90 MW out of Farm, and the study exits
+  with 0. The only sign is `Island Farm: 3 junctions, net -95.000 MW`. That follows the rule that the
+  base's references stay, but it answers "would this tie cure it?" with a wrong yes.
+
+  ```
+  junction Dam 0
+  junction Mill -60
+  junction Farm -5
+  junction Quay -30
+  line Dam Mill 0.1
+  line Mill Quay 0.1
+  ```
+- **Should there be a way to save an order without solving in the old one?** A radial network that's
+  listed outward from its source is a bad case for the old order that README.md doesn't mention. The tree
+  below took five and a half minutes on a busy machine, for 210 billion operations against the new
+  order's 250,000. Listed from its leaves inward, it took under 0.1 s. Doubling such a tree takes about
+  nine times as long, and an irregular one of 90,000 junctions took two minutes. The spec asks for both
+  solves, so I don't count it as a bug.
+
+  ```
+  awk 'BEGIN { print "junction 1 0"
+    for (i = 2; i <= 50000; i++) print "junction", i, -0.01 "\nline", int(i / 2), i, 0.1 }'
+  ```
+- **Is it acceptable that an ordinary series capacitor can leave a network with no order?** Take a
+  line that's half compensated at its middle: Dam C1 0.05, C1 C2 -0.05 and C2 Mill 0.05, beside Dam
+  Mill 0.2, with 100 MW of load at Mill. The comparison meets a zero pivot at C1, exits with 3 and
+  saves nothing. A study in the hand-written order Mill, C2, C1 solves it. NOTES.md allows this.
+- **Should `--tolerance 0` call a line overloaded when it's exactly at its rating?** On the network in
+  examples.jsonl, in its saved order, `out Dam Works` gives `Line Shore Quay: 30.000 MW, over its
+  rating of 30.000` and exit 1, from rounding alone. The default tolerance hides that.
+- **Should `--save log NETWORK >> log` be refused?** It exits with 0, and loses the log's earlier
+  contents as well as the report. NOTES.md mentions the report.
+
+### What I tried
+All of it was on the release build.
+- 40,000 damaged network, order and cases files, with odd numbers, stray words, invisible characters
+  and mixed line endings, against a separate model of the refusals. Each was accepted or refused as it
+  should be, at a line that's at fault, and none caused a panic. Latin-1 and UTF-16 are refused.
+- Rule 11, against the program as it was before `in` (f6816d4). On 1,500 networks in random orders,
+  all 9,000 cases gave the same block, though each came after a case with a new line.
+- Twenty lattices of 10,000 to 50,000 junctions with couplers or series capacitors, where the flow
+  into the lattice is known. Those with couplers of 1e-5 or more were right to about 0.001 MW.
+- A study of 4,000 cases that was interrupted, killed, or paused for 15 s, or whose solver was killed.
+  It left whole blocks and no solver running, and its memory didn't grow from case to case.
+- Running the solver out of memory by STET_FOREIGN_MB. That costs a study just the block, and a
+  comparison leaves the saved file alone.
+- Forty saves to one file at once, inputs from pipes, closed standard streams, saving to devices,
+  hard links and odd paths, and starting the program through a link.
+- Wheels, shared hubs, 200,000 islands and a star of 3,000,000 junctions. Each took about 3 s or less.
