@@ -124,6 +124,33 @@ test "flows that agree but don't balance get no verdict, unless the tolerance al
   })
 }
 
+// With a line from C to A of 0.003, the loop's reactances add up to 0, so no flows solve it.
+const open_loop = """
+  junction A 0
+  junction B -10
+  junction C -20
+  line A B 0.28
+  line B C -0.283
+  """
+
+test "a network with no solution gets no verdict, and no order is saved" with scenarios {
+  reason = "its flows don't balance at junction B"
+  with_network("{open_loop}\nline C A 0.003", () => {
+    expect run_command("--flows --save order net")
+      == refusal(3, "the old order fails, so there's nothing to compare with: {reason}")
+    expect run_command("--order order net") == refusal(2, "order: no such file or folder")
+  })
+}
+
+test "nor do flows that are too large to hold, unless the tolerance allows it" with scenarios {
+  reason = "its numbers grow too large to hold"
+  with_network("junction a 0\njunction b -100000000000000.01\nline a b 1", () => {
+    expect run_command("net")
+      == refusal(3, "the old order fails, so there's nothing to compare with: {reason}")
+    expect run_command("net --tolerance 0.1").exit_code == 0
+  })
+}
+
 // `answer_next` stands in for a bug in the C module.
 test "if the C module fails a check, it exits with 3 and saves nothing" with scenarios {
   with_network("junction a 0\njunction b -1\nline a b 1", () => {
@@ -747,6 +774,25 @@ test "a new line that cancels another fails just its own case" with scenarios {
     """
 
   expect_on_coast("", cases, CommandResult { exit_code: 3, stdout: expected })
+}
+
+test "so does one that closes a loop with no solution" with scenarios {
+  expected = """
+    Base: 0 extra terms, 6 operations
+      Island A: 3 junctions, net -30.000 MW
+
+    Case closed fails: its flows don't balance at junction B
+
+    Case open: 0 extra terms, 6 operations
+      Island A: 3 junctions, net -30.000 MW
+
+    """
+
+  with_order(open_loop, "B\nC\n", () => {
+    write_file("cases", "case closed\nin C A 0.003\ncase open")
+    expect run_command("--order order --cases cases net")
+      == CommandResult { exit_code: 3, stdout: expected }
+  })
 }
 
 test "each mistake with a new line is explained, before any report" with scenarios {
