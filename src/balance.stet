@@ -27,6 +27,11 @@ pub spec fn is_balanced(network: Network, flows: [F64], limit: F64) -> Bool {
   }
 }
 
+// Whether floats as large as these are no more than `limit` MW apart.
+pub spec fn can_hold(flows: [F64], limit: F64) -> Bool {
+  every flow in flows { flow.abs() * F64.epsilon() <= limit }
+}
+
 pub fn first_unbalanced(network: Network, flows: [F64], limit: F64) -> Size? {
   require flows.size == network.lines.size
   claim (result is none) == is_balanced(network, flows, limit)

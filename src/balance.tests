@@ -1,3 +1,5 @@
+import math
+import random
 import ./samples { network_of }
 
 // Junction 1 draws 2.5 MW and junction 2 draws 1.5. The second line points toward the reference.
@@ -16,4 +18,18 @@ test "too much or too little at any other junction is found" {
 test "flows whose sum overflows don't balance" {
   largest = F64.max_value()
   expect first_unbalanced(chain(), [largest, largest], largest) == 1
+}
+
+test "a surplus is found, and none is made up, whatever larger flows cancel beside it" (seed: u32) {
+  var rng = random.new(seed), flows = List.filled_by(4, _ => 4.0 * rng.float())
+  for _ in 0..rng.below(20) {
+    circulating = F64(10).pow(17.0 * rng.float())
+    flows.extend([circulating, -circulating])
+  }
+
+  rng.shuffle(edit flows)
+  network = network_of(2, flows.map(_ => (0, 1)))
+  surplus = math.exact_sum(flows + [network.junctions[1].power]).abs()
+  expect first_unbalanced(network, flows, surplus + 1e-9) == none
+  expect first_unbalanced(network, flows, surplus - 1e-9) == 1
 }

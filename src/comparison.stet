@@ -1,5 +1,5 @@
 // Solves a network in both orders, and decides which one to use.
-import ./balance { is_balanced }
+import ./balance { can_hold, is_balanced }
 import ./elimination { extra_term_count, is_minimum_degree }
 import ./legacy { Solution, Unsolved }
 import ./network { Network }
@@ -82,10 +82,16 @@ pub fn Comparison.new(network: Network, tolerance: Tolerance) -> Comparison {
       <= extra_term_count(network, result.old_trial.order)
   }
 
-  // No flows that are out of balance are ever shown, or used to judge an order.
-  claim if succeeds { is_balanced(network, result.old_trial.solution.flows, limit) }
+  // No flows that are out of balance or too large to hold are ever shown, or used to judge an
+  // order.
+  claim if succeeds {
+    flows = result.old_trial.solution.flows
+    is_balanced(network, flows, limit) and can_hold(flows, limit)
+  }
+
   claim if succeeds and result.challenge is :solved(new_trial, _) {
-    is_balanced(network, new_trial.solution.flows, limit)
+    flows = new_trial.solution.flows
+    is_balanced(network, flows, limit) and can_hold(flows, limit)
   }
 
   old_trial = Trial.of_old_order(network, max_imbalance(tolerance))

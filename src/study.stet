@@ -1,5 +1,5 @@
 // Solves one case of a network in a saved order, and finds what the analysts have to look at.
-import ./balance { is_balanced }
+import ./balance { can_hold, is_balanced }
 import ./changes { Changes }
 import ./comparison { Tolerance, max_imbalance }
 import ./islands { TwoReferences }
@@ -87,6 +87,7 @@ pub fn solve(base: Network, saved: [Size], changes: Changes, tolerance: Toleranc
       and block.trial.is_of(changed)
       and block.trial.is_from_solver(changed)
       and is_balanced(changed, block.trial.solution.flows, limit)
+      and can_hold(block.trial.solution.flows, limit)
   }
 
   claim if result is :solved(block) and changes.lines_in.is_empty() {

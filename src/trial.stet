@@ -1,6 +1,6 @@
 // One run of the kept solver in one order. Nothing is proved about the C module, so what it
 // returns is checked here, and a Trial can't be made without those checks.
-import ./balance { first_unbalanced, is_balanced }
+import ./balance { can_hold, first_unbalanced, is_balanced }
 import ./elimination { extra_term_count, is_minimum_degree }
 import ./legacy { Legacy, Solution, Unsolved }
 import ./minimum_degree
@@ -57,6 +57,7 @@ pub fn Trial.run(network: Network, take order: List<Size>, max_imbalance: F64) -
   claim if succeeds { result.order == old order and result.is_of(network) }
   claim if succeeds { result.is_from_solver(network) }
   claim if succeeds { is_balanced(network, result.solution.flows, max_imbalance) }
+  claim if succeeds { can_hold(result.solution.flows, max_imbalance) }
   claim if fails Unsolved(_) { has_solver_failed(network, max_imbalance) }
 
   predicted_terms = prediction.extra_terms(network, order)

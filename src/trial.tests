@@ -1,4 +1,8 @@
+import math
+import random
+import ./legacy { Line }
 import ./model { Model }
+import ./network { Junction }
 import ./samples { network_of, network_of_either_kind, random_network, realistic_network }
 
 // Kirchhoff's two laws leave only one answer, so together they check the solver completely.
@@ -43,6 +47,39 @@ test "in either order, the flows balance at each junction and around each loop" 
 // An angle can reach 100,000 here, and its rounding error is divided by reactances of 0.00001.
 test "so they do with capacitors, bus ties and marked references" (seed: u32) {
   expect_kirchhoffs_laws(realistic_network(seed), 1e-4, 1e-9)
+}
+
+// Three to five lines whose reactances add up to 0, or nearly, with loads of any size.
+fn cancelling_loop(edit rng: random.Rng) -> Network {
+  var thousandths = List.filled_by(2 + rng.below(3), _ => 1 + rng.below(300))
+  thousandths.push(-thousandths.sum())
+  rng.shuffle(edit thousandths)
+  size = thousandths.size
+  var lines = List.filled_by(size, from => Line {
+    from,
+    to: (from + 1) % size,
+    reactance: F64(thousandths[from]) / 1000.0,
+  })
+
+  if rng.below(2) == 0 { lines[0].reactance += F64(10).pow(-16.0 * rng.float()) }
+  scale = F64(10).powi(rng.below(16))
+  Network(List.filled_by(size, i => Junction { name: "j{i}", power: -scale * rng.float() }), lines)
+}
+
+test "flows that are accepted balance when added exactly, and can be held to the limit" (
+  seed: u32,
+) {
+  var rng = random.new(seed)
+  for _ in 0..50 {
+    (network, limit) = (cancelling_loop(edit rng), if rng.below(2) == 0 { 0.001 } else { 0.5 })
+    trial = Trial.of_new_order(network, limit) catch Unsolved(_) { continue }
+    flows = trial.solution.flows
+    for flow in flows { expect flow.nextafter(2.0 * flow).is_near(flow, limit) }
+    for junction in trial.order {
+      terms = [network.junctions[junction].power, flows[junction - 1], -flows[junction]]
+      expect math.exact_sum(terms).is_near(0.0, limit)
+    }
+  }
 }
 
 test "the old order goes by the connections at the start" (seed: u32) {
