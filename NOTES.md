@@ -18,7 +18,8 @@
    agrees within the tolerance. So the order that I'm given is never worse than the one I had.
 5. Each step of the new order takes a junction with the fewest connections at that moment, counting
    those that earlier steps added.
-6. The flows balance at every junction but the references, whichever order is used.
+6. Flows that are shown or judged really balance at every junction but the references, whichever
+   order is used. Flows too large to hold to 0.001 MW, or the tolerance if larger, are never a solution.
 7. A case's flows are those of the network with just that case's changes written in, and the base's
    references kept, whatever cases came before it.
 8. Rules 1, 2, 3 and 6 hold in every case, and its junctions are taken in the saved sequence.
@@ -60,4 +61,6 @@
 - In a study, MW have three decimals and no commas, and never read -0.000.
 - The cases still run if the base fails. Running out of memory in the solver, or failing one of the
   checks on it, costs just that block too.
-- A block also fails, with "its numbers grow too large to hold", if an island's net power overflows.
+- A flow is too large to hold if 2^-52 of it is more than 0.001 MW, or the tolerance if larger. If the
+  flows balance, the reason given is "its numbers grow too large to hold". A block also fails in those
+  words if an island's net power overflows.

@@ -58,8 +58,9 @@ that's marked, or else its first. Lines may be parallel, and a reactance may be 
 
 If reactances differ by about ten powers of ten, rounding can leave the flows out of balance, and
 that order then fails. Join the two ends of a near-zero line into one junction, or raise `--tolerance`.
-If the reactances around a loop nearly add up to 0, both orders can give the same wrong flows, which
-still balance. Nothing detects that.
+An order also fails if a flow is too large to hold to 0.001 MW, or the tolerance if that's larger.
+Short of that, if the reactances around a loop add up to 0, or nearly, both orders can give the same
+wrong flows, which still balance. Nothing detects that.
 
 ## Studying outages
 
@@ -174,13 +175,11 @@ study, the last two are checked for each block, and one that fails shows no flow
 - For each order, the solver stores exactly as many extra terms as were predicted. The two use
   different methods, and share no code.
 - For each order, the flows balance at every junction but the references, to within 0.001 MW, or the
-  tolerance if that's larger.
+  tolerance if that's larger, and none is too large to hold that closely.
 
-Wrong flows can still pass that last check. REVIEWS.md has an example of each of these:
-- The check rounds too. If a loop's reactances add up to 0, the solver may give absurdly large flows,
-  which pass though they're several MW out of balance.
-- The limit is for each junction, so small errors at many junctions can add up on one line. With
-  thousands of near-zero lines, that can hide an overload, and raising `--tolerance` lets more through.
+Wrong flows can still pass that last check, and REVIEWS.md has an example. The limit is for each
+junction, so small errors at many junctions can add up on one line. With thousands of near-zero
+lines, that can hide an overload, and raising `--tolerance` lets more through.
 
 **Only tested:**
 - That the first two checks pass. The solver's counts of terms and operations match a plain model, on

@@ -30,12 +30,13 @@ test "a line is overloaded, either way, only beyond its rating and the tolerance
 }
 
 test "a line with no rating is never overloaded" {
-  expect not block_of("junction a 0\njunction b 1e300\nline a b 1", [1]).flows[0].is_overloaded
+  block = block_of("junction a 0\njunction b 1e300\nline a b 1", [1], 1e290)
+  expect not block.flows[0].is_overloaded
 }
 
-test "a net power that's too large to hold fails the block" {
+test "a net power that's too large to hold fails the block, even if its flows can be held" {
   network = network_file.parse("junction a 1e308\njunction b 1e308\nline a b 1")
-  expect solve(network, [1], Changes {}, 0.001) is :failed(:unsolved(:overflow))
+  expect solve(network, [1], Changes {}, each(0.001, 1e300)) is :failed(:unsolved(:overflow))
 }
 
 // `answer_next` stands in for a bug in the C module.

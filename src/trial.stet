@@ -43,12 +43,13 @@ pub spec fn is_old_order(network: Network, order: [Size]) -> Bool {
   }
 }
 
-// Whether a call of the solver failed, or gave flows that are out of balance by more than the
-// limit.
+// Whether a call of the solver failed, or gave flows that don't balance or can't be held to within
+// the limit.
 pub spec fn has_solver_failed(network: Network, max_imbalance: F64) -> Bool {
   Legacy.solve failed _
     or any Legacy.solve returned solution {
       not is_balanced(network, solution.flows, max_imbalance)
+        or not can_hold(solution.flows, max_imbalance)
     }
 }
 
@@ -75,6 +76,8 @@ pub fn Trial.run(network: Network, take order: List<Size>, max_imbalance: F64) -
   if first_unbalanced(network, solution.flows, max_imbalance) is some(junction) {
     fail Unsolved.unbalanced(junction)
   }
+
+  if not can_hold(solution.flows, max_imbalance) { fail Unsolved.overflow }
 
   Trial { order, predicted_terms, solution }
 }
