@@ -124,6 +124,32 @@ test "flows that agree but don't balance get no verdict, unless the tolerance al
   })
 }
 
+// Dam feeds Hub, which feeds each load by a line and then a coupler.
+fn hub_with_couplers(load_count: Size, load: Int, coupler: Str, rating: Str) -> Text {
+  var text = "junction Dam 0\njunction Hub 0\nline Dam Hub 0.1 {rating}\n"
+  for i in 1..=load_count {
+    text.add("junction a{i} 0\njunction b{i} {-load}\n")
+    text.add("line Hub a{i} 0.3\nline a{i} b{i} {coupler}\n")
+  }
+
+  text
+}
+
+// Each junction is well within 0.001 MW of balance, but Dam Hub is 0.0065 MW out.
+test "nor do flows whose small errors add up on one line, unless the tolerance allows it"
+    with scenarios {
+  reason = "its flows don't balance closely enough to trust the line from Dam to Hub"
+  with_network(hub_with_couplers(100, 10, "1e-10", "999.998"), () => {
+    expect run_command("--save order net {each("", "--tolerance 0", "--tolerance 0.006")}")
+      == refusal(3, "the old order fails, so there's nothing to compare with: {reason}")
+    expect read_file("order") == none
+
+    expect run_command("--save order net --tolerance 0.008").exit_code == 0
+    expect run_command("--order order net")
+      == CommandResult { exit_code: 3, stdout: "Base fails: {reason}\n" }
+  })
+}
+
 // With a line from C to A of 0.003, the loop's reactances add up to 0, so no flows solve it.
 const open_loop = """
   junction A 0
@@ -355,6 +381,26 @@ test "without --flows, just the overloaded lines are listed, and it exits with 1
   with_order("junction a 0\njunction b -3000\nline a b 1 1500\nline b a 1 1499.5", "b", () => {
     expect run_command("--order order net") == CommandResult { exit_code: 1, stdout: expected }
     expect run_command("--order order net --tolerance 0.5").exit_code == 0
+  })
+}
+
+test "couplers that rounding doesn't spoil are solved, and hide no overload" with scenarios {
+  expected = """
+    Base: 0 extra terms, 31 operations
+      Island Dam: 8 junctions, net -300.000 MW
+      Line Dam Hub: 300.000 MW, over its rating of 299.700
+      Line Hub a1: 100.000 MW
+      Line a1 b1: 100.000 MW
+      Line Hub a2: 100.000 MW
+      Line a2 b2: 100.000 MW
+      Line Hub a3: 100.000 MW
+      Line a3 b3: 100.000 MW
+
+    """
+
+  with_order(hub_with_couplers(3, 100, "1e-6", "299.7"), "b1\na1\nb2\na2\nb3\na3\nHub\n", () => {
+    expect run_command("--order order --flows net")
+      == CommandResult { exit_code: 1, stdout: expected }
   })
 }
 
