@@ -62,6 +62,31 @@ pub fn realistic_network(seed: u32) -> Network {
   Network(junctions, lines)
 }
 
+// Up to 16 junctions, mostly on spurs, where rounding matters. A third of the lines are couplers,
+// from 1e-7 down to 1e-13. Powers are whole numbers, and reactances are one over a whole number.
+pub fn network_with_couplers(seed: u32) -> Network {
+  var rng = random.new(seed), ends = List<(Size, Size)>()
+  junction_count = 2 + rng.below(15)
+  for to in 1..junction_count {
+    if rng.below(16) > 0 { ends.push((rng.below(to), to)) }
+    if rng.below(4) == 0 { ends.push((to, rng.below(to))) }
+  }
+
+  lines = ends.map(((from, to)) => {
+    digits = if rng.below(3) == 0 { 7.0 + 6.0 * rng.float() } else { 2.0 * rng.float() }
+    Line { from, to, reactance: 1.0 / F64(10).pow(digits).round() }
+  })
+
+  marked = rng.below(2 * junction_count)
+  junctions = List.filled_by(junction_count, i => Junction {
+    name: "j{i}",
+    power: F64(rng.below(1200) - 1000),
+    is_marked_reference: i == marked,
+  })
+
+  Network(junctions, lines)
+}
+
 pub fn island_of(start: Size, lines: [Line]) -> Set<Size> {
   var reached = Set.of([start]), size_before = 0
   while reached.size > size_before {

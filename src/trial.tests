@@ -1,9 +1,13 @@
 import math
 import random
+import ./exact { exact_flows }
 import ./legacy { Line }
 import ./model { Model }
 import ./network { Junction }
-import ./samples { network_of, network_of_either_kind, random_network, realistic_network }
+import ./samples {
+  network_of, network_of_either_kind, network_with_couplers, random_network, random_order,
+  realistic_network,
+}
 
 // Kirchhoff's two laws leave only one answer, so together they check the solver completely.
 fn expect_kirchhoffs_laws(network: Network, max_surplus: F64, max_angle_error: F64) {
@@ -78,6 +82,28 @@ test "flows that are accepted balance when added exactly, and can be held to the
     for junction in trial.order {
       terms = [network.junctions[junction].power, flows[junction - 1], -flows[junction]]
       expect math.exact_sum(terms).is_near(0.0, limit)
+    }
+  }
+}
+
+// The limit is drawn from around the solver's own error, since that's where a check goes wrong.
+test "flows that are accepted are right to the limit, and those well within it are accepted" (
+  seed: u32,
+) {
+  network = network_with_couplers(seed)
+  (order, exact) = (random_order(network, seed), exact_flows(network))
+  powers = network.junctions.map(junction => junction.power)
+  flows = Legacy.solve(network.is_reference, network.lines, powers, order).flows
+  error = List.filled_by(flows.size, line => (flows[line] - exact[line]).abs()).max() else 0.0
+  for factor in [0.5, 0.99, 1.2, 2.1, 10.0] {
+    limit = max(0.001, factor * error)
+    trial = Trial.run(network, order, limit) catch Unsolved(_) {
+      expect error > limit / 2.05 or first_unbalanced(network, flows, limit) is not none
+      continue
+    }
+
+    for line, flow in trial.solution.flows {
+      expect flow.is_near(exact[line], limit) and flow.round_to(3).is_near(exact[line], limit)
     }
   }
 }
