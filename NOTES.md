@@ -20,6 +20,7 @@
    those that earlier steps added.
 6. Flows that are shown or judged really balance at every junction but the references, whichever
    order is used. Flows too large to hold to 0.001 MW, or the tolerance if larger, are never a solution.
+   Where all reactances are positive, every line's flow is right to within that much.
 7. A case's flows are those of the network with just that case's changes written in, and the base's
    references kept, whatever cases came before it.
 8. Rules 1, 2, 3 and 6 hold in every case, and its junctions are taken in the saved sequence.
@@ -41,8 +42,13 @@
   two marked references in one island.
 - The solver never changes the order to avoid a zero pivot, which negative reactances can cause. A
   pivot counts as zero if it's at most 1e-14 of the sum of 1 / |reactance| over the junction's lines.
-- If only the new order meets a zero pivot, overflows or doesn't balance, the old one is kept. If the
-  old one does, there's nothing to compare with, so nothing is adopted.
+- If only the new order meets a zero pivot, overflows or fails a check on its flows, the old one is
+  kept. If the old one does, there's nothing to compare with, so nothing is adopted.
+- The solver's flows are never corrected. An order or a block fails if a flow's error, plus the 0.0005 MW
+  that showing three decimals can add, may be over the limit in rule 6. The reason names that line.
+  A network with negative reactances gets the same check, though it promises nothing there.
+- That error includes the worst that rounding could do to every number. So at the default tolerance,
+  flows whose sizes add up to about 1e12 MW fail, unless a reference parts them from each other.
 - If the flows differ and the new order also adds more terms, the report gives the flows as the reason.
 - `--save` replaces its file all at once, before the report is printed. It leaves the file alone if
   there's no verdict, and never overwrites the network. If the report is redirected to the same

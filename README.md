@@ -27,7 +27,7 @@ the solver's multiplications and divisions, in elimination and substitution.
 
 | Option | What it does |
 |-|-|
-| `--tolerance MW` | Sets how far a line's two flows may be apart. The default is 0.001. A larger one also lets a junction be that far out of balance. |
+| `--tolerance MW` | Sets how far a line's two flows may be apart. The default is 0.001. A larger one also lets a flow be that far wrong, or a junction that far out of balance. |
 | `--flows` | Lists every line's flow in both orders, in MW, and the difference. |
 | `--save FILE` | Writes the order to use, new or old, with one junction's name on each line. |
 
@@ -56,11 +56,15 @@ line Dam Mill  0.04  120       # and a rating in MW, above 0, which only a study
 This is a DC load flow. Each island has one reference, which makes up its balance: the junction
 that's marked, or else its first. Lines may be parallel, and a reactance may be negative, but not 0.
 
-If reactances differ by about ten powers of ten, rounding can leave the flows out of balance, and
-that order then fails. Join the two ends of a near-zero line into one junction, or raise `--tolerance`.
-An order also fails if a flow is too large to hold to 0.001 MW, or the tolerance if that's larger.
-Short of that, if the reactances around a loop add up to 0, or nearly, both orders can give the same
-wrong flows, which still balance. Nothing detects that.
+Where all reactances are positive, every flow is right to within 0.001 MW, or the tolerance if that's
+larger, or else that order fails. Rounding can do that if reactances differ by about ten powers of
+ten, or by five in a large network with many near-zero lines. Join the two ends of such a line into
+one junction, or raise `--tolerance`. Checking such a network can take another solve or more, whose
+time isn't in the count of operations.
+
+An order also fails if a flow is too large to hold that closely. Short of that, if the reactances
+around a loop add up to 0, or nearly, both orders can give the same wrong flows, which still balance,
+and nothing warns of it.
 
 ## Studying outages
 
@@ -170,22 +174,25 @@ island are marked, and a network is called unsolvable only if the old order fail
   overloaded or cut off, else 0.
 
 **Checked on every run,** since nothing is proved about the C. If one fails, nothing is adopted. In a
-study, the last two are checked for each block, and one that fails shows no flows:
+study, the last three are checked for each block, and one that fails shows no flows:
 - The old order has every junction exactly once, apart from the references.
 - For each order, the solver stores exactly as many extra terms as were predicted. The two use
   different methods, and share no code.
 - For each order, the flows balance at every junction but the references, to within 0.001 MW, or the
   tolerance if that's larger, and none is too large to hold that closely.
-
-Wrong flows can still pass that last check, and REVIEWS.md has an example. The limit is for each
-junction, so small errors at many junctions can add up on one line. With thousands of near-zero
-lines, that can hide an overload, and raising `--tolerance` lets more through.
+- For each order, a bound on each line's error is within that limit too. src/accuracy.stet explains
+  the bound. It needs positive reactances, and takes it on trust that the solver's flows come from
+  angles, so that they add up around each loop.
 
 **Only tested:**
 - That the first two checks pass. The solver's counts of terms and operations match a plain model, on
   random networks in random orders and on every way to connect five junctions.
 - That the flows are right. They're tested against Kirchhoff's two laws, on random networks that
   include series capacitors, marked references and reactances from 0.00001 to 10.
+- That the check on balance loses nothing to rounding. It's tested against exact sums.
+- That the bound on errors holds, and isn't so loose that it refuses flows well within the limit. It's
+  tested against an exact model, on random networks with reactances down to 1e-13, and by
+  test/couplers.sh on large ones.
 - That the old order goes by the connections at the start, ties included.
 - That the C has no memory errors, leaks or undefined behavior. test/sanitize.sh runs it under the
   sanitizers on 20,000 random networks, with bad orders, extreme numbers and failing allocations.

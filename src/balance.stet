@@ -6,12 +6,12 @@ import ./network { Network }
 import ./sum { Sum }
 
 // A junction's power, less what the first `count` lines carry away from it.
-spec fn surplus_at(network: Network, flows: [F64], junction: Int, count: Int) -> Sum {
-  require 0 <= junction < network.junctions.size, count <= flows.size == network.lines.size
+spec fn surplus_at(network: Network, flows: [F64], junction: Int, power: F64, count: Int) -> Sum {
+  require count <= flows.size == network.lines.size
 
-  if count <= 0 { return Sum(network.junctions[junction].power) }
+  if count <= 0 { return Sum(power) }
   (line, flow) = (network.lines[count - 1], flows[count - 1])
-  before = surplus_at(network, flows, junction, count - 1)
+  before = surplus_at(network, flows, junction, power, count - 1)
   if line.from == junction {
     before.plus(-flow)
   } else if line.to == junction {
@@ -24,7 +24,8 @@ spec fn surplus_at(network: Network, flows: [F64], junction: Int, count: Int) ->
 // Whether every junction but the references balances to within `limit` MW.
 pub spec fn is_balanced(network: Network, flows: [F64], limit: F64) -> Bool {
   flows.size == network.lines.size and every junction, is_reference in network.is_reference {
-    is_reference or surplus_at(network, flows, junction, flows.size).value().abs() <= limit
+    power = network.junctions[junction].power
+    is_reference or surplus_at(network, flows, junction, power, flows.size).value().abs() <= limit
   }
 }
 
@@ -33,24 +34,32 @@ pub fn can_hold(flows: [F64], limit: F64) -> Bool {
   flows.all(flow => flow.abs() * F64.epsilon() <= limit)
 }
 
+// Returns what's left of each junction's power in `powers`, once the lines have carried `flows`.
+pub fn surpluses_of(network: Network, powers: [F64], flows: [F64]) -> List<F64> {
+  require powers.size == network.junctions.size, flows.size == network.lines.size
+  claim result.size == powers.size and every junction, surplus in result {
+    identical(surplus, surplus_at(network, flows, junction, powers[junction], flows.size).value())
+  }
+
+  var sums = powers.map(power => Sum(power))
+  for at, line in network.lines {
+    invariant sums.size == powers.size and every junction, sum in sums {
+      identical(sum, surplus_at(network, flows, junction, powers[junction], at))
+    }
+
+    sums[line.from] = sums[line.from].plus(-flows[at])
+    sums[line.to] = sums[line.to].plus(flows[at])
+  }
+
+  sums.map(sum => sum.value())
+}
+
 pub fn first_unbalanced(network: Network, flows: [F64], limit: F64) -> Size? {
   require flows.size == network.lines.size
   claim (result is none) == is_balanced(network, flows, limit)
 
-  var surpluses = network.junctions.map(junction => Sum(junction.power))
-  for at, line in network.lines {
-    invariant surpluses.size == network.junctions.size and every junction, surplus in surpluses {
-      identical(surplus, surplus_at(network, flows, junction, at))
-    }
-
-    surpluses[line.from] = surpluses[line.from].plus(-flows[at])
-    surpluses[line.to] = surpluses[line.to].plus(flows[at])
-  }
-
-  for junction, surplus in surpluses {
-    if not network.is_reference[junction] and not surplus.value().is_near(0.0, limit) {
-      return junction
-    }
+  for junction, surplus in surpluses_of(network, network.powers(), flows) {
+    if not network.is_reference[junction] and not surplus.is_near(0.0, limit) { return junction }
   }
 
   none

@@ -1,5 +1,4 @@
 // Solves a network in both orders, and decides which one to use.
-import ./balance { can_hold, is_balanced }
 import ./elimination { extra_term_count, is_minimum_degree }
 import ./legacy { Solution, Unsolved }
 import ./network { Network }
@@ -9,9 +8,9 @@ import ./trial { Trial, has_solver_failed, is_old_order }
 // How far a line's two flows may be apart, in MW.
 pub type Tolerance = F64 where it >= 0.0, "can't be negative"
 
-// How far out of balance a junction may be, in MW. Rounding always leaves a little, so asking that
-// the two orders agree more closely than a kilowatt doesn't tighten this.
-pub fn max_imbalance(tolerance: Tolerance) -> F64 {
+// How far out a flow or a junction's balance may be, in MW. Rounding always leaves a little, so
+// asking that the two orders agree more closely than a kilowatt doesn't tighten this.
+pub fn max_error(tolerance: Tolerance) -> F64 {
   if tolerance > 0.001 { tolerance } else { 0.001 }
 }
 
@@ -82,20 +81,14 @@ pub fn Comparison.new(network: Network, tolerance: Tolerance) -> Comparison {
       <= extra_term_count(network, result.old_trial.order)
   }
 
-  // No flows that are out of balance or too large to hold are ever shown, or used to judge an
-  // order.
-  claim if succeeds {
-    flows = result.old_trial.solution.flows
-    is_balanced(network, flows, limit) and can_hold(flows, limit)
-  }
-
+  // No flows that fail a check are ever shown, or used to judge an order.
+  claim if succeeds { result.old_trial.is_checked(network, limit) }
   claim if succeeds and result.challenge is :solved(new_trial, _) {
-    flows = new_trial.solution.flows
-    is_balanced(network, flows, limit) and can_hold(flows, limit)
+    new_trial.is_checked(network, limit)
   }
 
-  old_trial = Trial.of_old_order(network, max_imbalance(tolerance))
-  new_trial = Trial.of_new_order(network, max_imbalance(tolerance)) catch Unsolved(reason) {
+  old_trial = Trial.of_old_order(network, max_error(tolerance))
+  new_trial = Trial.of_new_order(network, max_error(tolerance)) catch Unsolved(reason) {
     return Comparison { tolerance, old_trial, challenge: :unsolved(reason) }
   }
 

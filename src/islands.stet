@@ -37,7 +37,7 @@ pub spec fn TwoReferences.are_in_one_island(self, junction_count: Int, lines: [L
 }
 
 // Returns the first junction of each junction's island.
-fn first_junctions(junction_count: Size, lines: [Line]) -> List<Size> {
+pub fn first_junctions(junction_count: Size, lines: [Line]) -> List<Size> {
   proved require are_in_range(lines, junction_count)
   claim result.size == junction_count and picks_one_per_island(result, lines)
   claim every junction, first in result { first <= junction }

@@ -16,8 +16,12 @@ pub data Solution {
 } where flows.all(flow => flow.is_finite())
 
 // The solver never departs from its order, so one order can fail where another works.
-// It doesn't notice when its flows are unbalanced, so trial.stet checks for that.
-pub type Unsolved = zero_pivot(junction: Size) | overflow | unbalanced(junction: Size)
+// It doesn't notice when its flows are unbalanced or inaccurate, so trial.stet checks for that.
+pub type Unsolved =
+  | zero_pivot(junction: Size)
+  | overflow
+  | unbalanced(junction: Size)
+  | inaccurate(from: Size, to: Size)
 
 pub data BadOrder {}
 pub data OutOfMemory {}

@@ -46,6 +46,8 @@ pub fn Network.new(take junctions: List<Junction>, take lines: List<Line>) -> Ne
 
 pub fn Network.island_count(self) -> Size { @is_reference.count(is_reference => is_reference) }
 
+pub fn Network.powers(self) -> List<F64> { @junctions.map(junction => junction.power) }
+
 pub fn Network.positions_by_name(self) -> Map<Text, Size> {
   var positions = Map<Text, Size>()
   for position, junction in @junctions { positions[junction.name] = position }

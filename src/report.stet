@@ -18,6 +18,7 @@ pub fn why_unsolved(network: Network, reason: Unsolved) -> Text {
     :zero_pivot(junction) => "it meets a zero pivot at junction {name_of(network, junction)}"
     :overflow => "its numbers grow too large to hold"
     :unbalanced(junction) => "its flows don't balance at junction {name_of(network, junction)}"
+    :inaccurate(from, to) => "its flows don't balance closely enough to trust the line from {name_of(network, from)} to {name_of(network, to)}"
   }
 }
 

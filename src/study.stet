@@ -1,7 +1,6 @@
 // Solves one case of a network in a saved order, and finds what the analysts have to look at.
-import ./balance { can_hold, is_balanced }
 import ./changes { Changes }
-import ./comparison { Tolerance, max_imbalance }
+import ./comparison { Tolerance, max_error }
 import ./islands { TwoReferences }
 import ./legacy { Line, OutOfMemory, Unsolved }
 import ./network { Network }
@@ -86,8 +85,7 @@ pub fn solve(base: Network, saved: [Size], changes: Changes, tolerance: Toleranc
     block.trial.order == saved.filter(junction => not changed.is_reference[junction])
       and block.trial.is_of(changed)
       and block.trial.is_from_solver(changed)
-      and is_balanced(changed, block.trial.solution.flows, limit)
-      and can_hold(block.trial.solution.flows, limit)
+      and block.trial.is_checked(changed, limit)
   }
 
   claim if result is :solved(block) and changes.lines_in.is_empty() {
@@ -135,7 +133,7 @@ pub fn solve(base: Network, saved: [Size], changes: Changes, tolerance: Toleranc
     operations.never_rise(network, base, saved)
   }
 
-  trial = Trial.run(network, order, max_imbalance(tolerance)) catch e {
+  trial = Trial.run(network, order, max_error(tolerance)) catch e {
     return :failed(match e {
       Unsolved(reason) => :unsolved(reason)
       Mismatch(mismatch) => :mismatch(mismatch)

@@ -45,8 +45,16 @@ test "the solver's answer is checked as it is in a comparison" {
   Legacy.solve.answer_next(Solution { extra_terms: 1, operations: 1, flows: [1.0] })
   expect solve(network, [1], Changes {}, 0.001) is :failed(:mismatch(:terms(0, 1)))
 
-  (flow, tolerance, exit_code) =
-    each((1.0005, 0.0, 0), (1.002, 0.0, 3), (1.25, 0.25, 0), (1.5, 0.25, 3))
+  // The right flow is 1, and showing three decimals can add 0.0005 to an error.
+  (flow, tolerance, exit_code) = each(
+    (1.00049, 0.0, 0),
+    (1.00051, 0.0, 3),
+    (1.002, 0.0, 3),
+    (1.2494, 0.25, 0),
+    (1.25, 0.25, 3),
+    (1.5, 0.25, 3),
+  )
+
   Legacy.solve.answer_next(Solution { extra_terms: 0, operations: 1, flows: [flow] })
   expect solve(network, [1], Changes {}, Tolerance(tolerance)).exit_code() == exit_code
 }

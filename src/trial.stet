@@ -1,5 +1,6 @@
 // One run of the kept solver in one order. Nothing is proved about the C module, so what it
 // returns is checked here, and a Trial can't be made without those checks.
+import ./accuracy { doubtful_line }
 import ./balance { can_hold, first_unbalanced, is_balanced }
 import ./elimination { extra_term_count, is_minimum_degree }
 import ./legacy { Legacy, Solution, Unsolved }
@@ -24,16 +25,32 @@ pub spec fn Trial.is_of(self, network: Network) -> Bool {
     and @solution.flows.size == network.lines.size
 }
 
+spec fn are_powers_of(network: Network, powers: [F64]) -> Bool {
+  powers.size == network.junctions.size
+    and every j, power in powers { identical(power, network.junctions[j].power) }
+}
+
 // Whether the solver gave this solution when it was asked about this network, in this order.
 pub spec fn Trial.is_from_solver(self, network: Network) -> Bool {
   any Legacy.solve(is_reference, lines, powers, order) returned solution {
     is_reference == network.is_reference
       and identical(lines, network.lines)
-      and powers.size == network.junctions.size
-      and (every j, power in powers { identical(power, network.junctions[j].power) })
+      and are_powers_of(network, powers)
       and order == @order
       and identical(solution, @solution)
   }
+}
+
+// Whether the flows balance, can be held and passed the check on their accuracy, all to `limit` MW.
+pub spec fn Trial.is_checked(self, network: Network, limit: F64) -> Bool {
+  is_balanced(network, @solution.flows, limit)
+    and can_hold(@solution.flows, limit)
+    and any doubtful_line(checked, order, flows, checked_to) returned none {
+      identical(checked, network)
+        and order == @order
+        and identical(flows, @solution.flows)
+        and identical(checked_to, limit)
+    }
 }
 
 // Whether the C module gave this order when it was asked about this network.
@@ -43,28 +60,31 @@ pub spec fn is_old_order(network: Network, order: [Size]) -> Bool {
   }
 }
 
-// Whether a call of the solver failed, or gave flows that don't balance or can't be held to within
-// the limit.
-pub spec fn has_solver_failed(network: Network, max_imbalance: F64) -> Bool {
+// Whether a call of the solver failed, or its flows for this network failed one of those checks.
+pub spec fn has_solver_failed(network: Network, limit: F64) -> Bool {
   Legacy.solve failed _
-    or any Legacy.solve returned solution {
-      not is_balanced(network, solution.flows, max_imbalance)
-        or not can_hold(solution.flows, max_imbalance)
+    or (any Legacy.solve(_, _, powers, _) returned solution {
+      are_powers_of(network, powers)
+        and not (is_balanced(network, solution.flows, limit) and can_hold(solution.flows, limit))
+    })
+    or any doubtful_line(checked, _, _, checked_to) returned some(_) {
+      identical(checked, network) and identical(checked_to, limit)
     }
 }
 
-pub fn Trial.run(network: Network, take order: List<Size>, max_imbalance: F64) -> Trial {
+pub fn Trial.run(network: Network, take order: List<Size>, limit: F64) -> Trial {
   proved require is_order(order, network.is_reference)
   claim if succeeds { result.order == old order and result.is_of(network) }
   claim if succeeds { result.is_from_solver(network) }
-  claim if succeeds { is_balanced(network, result.solution.flows, max_imbalance) }
-  claim if succeeds { can_hold(result.solution.flows, max_imbalance) }
-  claim if fails Unsolved(_) { has_solver_failed(network, max_imbalance) }
+  claim if succeeds { result.is_checked(network, limit) }
+  claim if fails Unsolved(_) { has_solver_failed(network, limit) }
 
   predicted_terms = prediction.extra_terms(network, order)
-  powers = network.junctions.map(junction => junction.power)
   solution = Legacy.solve(
-    network.is_reference, network.lines, powers, order,
+    network.is_reference,
+    network.lines,
+    network.powers(),
+    order,
   ) catch legacy.BadOrder(_) {
     fail Mismatch.bad_order
   }
@@ -73,27 +93,35 @@ pub fn Trial.run(network: Network, take order: List<Size>, max_imbalance: F64) -
     fail Mismatch.terms(predicted_terms, solution.extra_terms)
   }
 
-  if first_unbalanced(network, solution.flows, max_imbalance) is some(junction) {
+  if first_unbalanced(network, solution.flows, limit) is some(junction) {
     fail Unsolved.unbalanced(junction)
   }
 
-  if not can_hold(solution.flows, max_imbalance) { fail Unsolved.overflow }
+  if not can_hold(solution.flows, limit) { fail Unsolved.overflow }
+
+  doubtful = doubtful_line(network, order, solution.flows, limit) catch legacy.BadOrder(_) {
+    fail Mismatch.bad_order
+  }
+
+  if doubtful is some(at) {
+    fail Unsolved.inaccurate(network.lines[at].from, network.lines[at].to)
+  }
 
   Trial { order, predicted_terms, solution }
 }
 
-pub fn Trial.of_old_order(network: Network, max_imbalance: F64) -> Trial {
+pub fn Trial.of_old_order(network: Network, limit: F64) -> Trial {
   claim if succeeds { result.is_of(network) and result.is_from_solver(network) }
   claim if succeeds { is_old_order(network, result.order) }
 
   order = Legacy.order_by_connections(network.is_reference, network.lines)
   if not is_valid(order, network.is_reference) { fail Mismatch.bad_order }
-  Trial.run(network, order, max_imbalance)
+  Trial.run(network, order, limit)
 }
 
-pub fn Trial.of_new_order(network: Network, max_imbalance: F64) -> Trial {
+pub fn Trial.of_new_order(network: Network, limit: F64) -> Trial {
   claim if succeeds { result.is_of(network) and result.is_from_solver(network) }
   claim if succeeds { is_minimum_degree(network, result.order) }
 
-  Trial.run(network, minimum_degree.order(network), max_imbalance)
+  Trial.run(network, minimum_degree.order(network), limit)
 }

@@ -92,8 +92,7 @@ test "flows that are accepted are right to the limit, and those well within it a
 ) {
   network = network_with_couplers(seed)
   (order, exact) = (random_order(network, seed), exact_flows(network))
-  powers = network.junctions.map(junction => junction.power)
-  flows = Legacy.solve(network.is_reference, network.lines, powers, order).flows
+  flows = Legacy.solve(network.is_reference, network.lines, network.powers(), order).flows
   error = List.filled_by(flows.size, line => (flows[line] - exact[line]).abs()).max() else 0.0
   for factor in [0.5, 0.99, 1.2, 2.1, 10.0] {
     limit = max(0.001, factor * error)
