@@ -665,6 +665,33 @@ test "--cases needs its file, and --order" with scenarios {
   })
 }
 
+const spur = """
+  junction Dam 0 reference
+  junction Mill -65
+  junction Shore -20
+  junction Quay -30
+  line Dam Mill 0.04
+  line Dam Mill 0.04
+  line Mill Shore 0.1 50
+  line Shore Quay 0.1
+  """
+
+test "an option that's given twice is refused, even with the same value" with scenarios {
+  (arguments, option) = each(
+    ("--order order --cases storms --cases ties net", "--cases"),
+    ("--tolerance 0.5 net --tolerance 0.5", "--tolerance"),
+    ("--order order --order=order net", "--order"),
+    ("--save first --save second net", "--save"),
+  )
+
+  with_order(spur, "Mill\nShore\nQuay\n", () => {
+    write_file("storms", "case storm\nout Shore Quay\n")
+    write_file("ties", "case tie\nin Dam Quay 0.1\n")
+    expect run_command(arguments) == refusal(2, "{option} was given twice (see --help)")
+    expect read_file("first") == none and read_file("second") == none
+  })
+}
+
 test "no name in a study can send control characters to the terminal" with scenarios {
   with_order("junction \x1b[2Ja 0\njunction b 1\nline \x1b[2Ja b 1", "b", () => {
     write_file("cases", "case \x1b[2Jquiet")
