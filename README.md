@@ -31,7 +31,7 @@ the solver's multiplications and divisions, in elimination and substitution.
 | `--flows` | Lists every line's flow in both orders, in MW, and the difference. |
 | `--save FILE` | Writes the order to use, new or old, with one junction's name on each line. |
 
-If an option is given twice, only the last counts.
+An option that takes a value is refused if it's given twice, even with the same value.
 
 It exits with 0 if the new order is adopted, 1 if the old one is kept, 2 for a bad file or option,
 and 3 if it couldn't finish, as when the old order can't solve the network or a write fails. Any

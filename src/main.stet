@@ -281,7 +281,7 @@ fn main() -> u8 {
   claim if last run_study returned exit_code { result == exit_code }
   claim if run_study failed _ { result == 2 or result == 3 }
 
-  options = cli.read<Options>("grid-order") catch e { return cli.report(e) }
+  options = cli.read<Options>("grid-order", reject_repeats: true) catch e { return cli.report(e) }
   if options.order is some(file) {
     return run_study(options, file) catch failure { report_failure(failure) }
   }
