@@ -692,6 +692,32 @@ test "an option that's given twice is refused, even with the same value" with sc
   })
 }
 
+test "even with --tolerance 0, a line is only overloaded by more than 0.001 MW" with scenarios {
+  cases =
+    "case hair\npower Quay -30.0008\ncase over\npower Quay -30.002\ncase back\npower Quay 70\n"
+  expected = """
+    Base: 0 extra terms, 11 operations
+      Island Dam: 4 junctions, net -115.000 MW
+
+    Case hair: 0 extra terms, 11 operations
+      Island Dam: 4 junctions, net -115.001 MW
+
+    Case over: 0 extra terms, 11 operations
+      Island Dam: 4 junctions, net -115.002 MW
+      Line Mill Shore: 50.002 MW, over its rating of 50.000
+
+    Case back: 0 extra terms, 11 operations
+      Island Dam: 4 junctions, net -15.000 MW
+
+    """
+
+  with_order(spur, "Mill\nShore\nQuay\n", () => {
+    write_file("cases", cases)
+    expect run_command("--order order --cases cases --tolerance 0 net")
+      == CommandResult { exit_code: 1, stdout: expected }
+  })
+}
+
 test "no name in a study can send control characters to the terminal" with scenarios {
   with_order("junction \x1b[2Ja 0\njunction b 1\nline \x1b[2Ja b 1", "b", () => {
     write_file("cases", "case \x1b[2Jquiet")
