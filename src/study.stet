@@ -103,8 +103,7 @@ pub fn solve(base: Network, saved: [Size], changes: Changes, tolerance: Toleranc
           :new(new_line) => at >= kept.size and identical(new_line.value, line)
         }
           and identical(row.flow, block.trial.solution.flows[at])
-          and row.is_overloaded
-            == (line.rating is some(rating) and row.flow.abs() > rating + tolerance)
+          and row.is_overloaded == (line.rating is some(rating) and row.flow.abs() > rating + limit)
       }
   }
 

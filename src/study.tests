@@ -1,9 +1,10 @@
-import ./legacy { Legacy, Solution }
+import ./exact { exact_flows }
+import ./legacy { Legacy, Rating, Solution }
 import ./model { Model }
 import ./network_file
 import ./samples {
-  changes_of_either_kind, island_of, network_of, network_of_either_kind, random_changes,
-  random_order,
+  changes_of_either_kind, island_of, network_of, network_of_either_kind, network_with_couplers,
+  random_changes, random_order,
 }
 
 fn solved(take outcome: Outcome) -> Block {
@@ -27,6 +28,22 @@ test "a line is overloaded, either way, only beyond its rating and the tolerance
   block = block_of("junction a 0\njunction b {power}\nline {ends} 1 20", [1], 0.5)
   expect block.flows[0].is_overloaded == is_over
   expect Outcome.solved(block).exit_code() == if is_over { 1 } else { 0 }
+}
+
+test "rounding never overloads a line that's at its rating, or hides a real overload" (seed: u32) {
+  unrated = network_with_couplers(seed)
+  (exact, excess) = (exact_flows(unrated), each(0.0, 0.002))
+  lines = List.filled_by(exact.size, at => Line {
+    ..unrated.lines[at],
+    rating: Rating.of(exact[at].abs() - excess),
+  })
+
+  network = Network(unrated.junctions, lines)
+  outcome = solve(network, random_order(network, seed), Changes {}, each(0.0, 1e-9, 0.001))
+  :solved(block) = outcome else return
+  for at, row in block.flows {
+    expect row.is_overloaded == (excess > 0.0 and lines[at].rating is not none)
+  }
 }
 
 test "a line with no rating is never overloaded" {
