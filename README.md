@@ -108,9 +108,10 @@ Case tie: 1 extra term, 26 operations
 
 Each island is listed under its reference, with the sum of its powers, the reference's own included.
 The base's references stay, and a part that's *cut off* from all of them takes its first junction.
-Then come the lines whose flow, either way, exceeds their rating by more than `--tolerance`.
-`--flows` lists every line in service there instead. New lines come last, in the case's order, with
-`new` in place of a number. They're in the counts too, which may then exceed the base's.
+Then come the lines whose flow, either way, exceeds their rating by more than 0.001 MW, or
+`--tolerance` if that's larger. `--flows` lists every line in service there instead. New lines come
+last, in the case's order, with `new` in place of a number. They're in the counts too, which may then
+exceed the base's.
 
 If the solver fails on a block, the block is one line that says why, and the rest still run. The same
 goes for a case whose new lines leave two of the base's references in one island, since an island
@@ -167,7 +168,8 @@ island are marked, and a network is called unsolvable only if the old order fail
 - A block has an island for each reference, in file order, and it's cut off exactly when that
   reference isn't one of the base's.
 - A line in service is called overloaded exactly when the solver's flow for it, either way, exceeds
-  its own rating by more than the tolerance. New lines follow the base's, in the case's order.
+  its own rating by more than 0.001 MW, or the tolerance if that's larger. New lines follow the
+  base's, in the case's order.
 - No case without an `in` takes more operations than the base, as src/operations.stet defines them.
   That the solver counts them that way is only tested.
 - If the report is written in full, the exit code is 3 if a block failed, else 1 if anything is

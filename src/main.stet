@@ -26,7 +26,7 @@ import ./trial
 // With --order, it uses that order alone, and exits with 1 if anything is overloaded or cut off.
 data Options {
   network: cli.File,
-  // how far a line's two flows may be apart, or a flow over its rating
+  // how far a line's two flows may be apart, or (if above 0.001) a flow over its rating
   tolerance: Tolerance = 0.001,
   flows: Bool,       // list every line's flow
   save: cli.File?,   // write the order to use, with one junction on each line

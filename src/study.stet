@@ -40,7 +40,7 @@ pub type Failure =
 pub type Outcome = solved(Block) | failed(Failure)
 
 fn is_overloaded(line: Line, flow: F64, tolerance: Tolerance) -> Bool {
-  line.rating is some(rating) and flow.abs() > rating + tolerance
+  line.rating is some(rating) and flow.abs() > rating + max_error(tolerance)
 }
 
 // Whether there's one for each reference, in file order, and just the new ones are cut off.
