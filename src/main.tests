@@ -309,6 +309,14 @@ test "a file whose lines end in CR is read whole, even after a comment" with sce
   )
 }
 
+test "a junction whose name begins with a byte-order mark is refused, and told why" with scenarios {
+  with_network("junction Dam 0\njunction \u{feff}Mill -5\nline Dam \u{feff}Mill 0.1\n", () => {
+    expect run_command("--save order net")
+      == refusal(2, "net:2: the name Mill begins with an invisible byte-order mark (U+FEFF)")
+    expect read_file("order") == none
+  })
+}
+
 // Studies in a saved order.
 
 const coast = """
@@ -714,6 +722,24 @@ test "even with --tolerance 0, a line is only overloaded by more than 0.001 MW" 
   with_order(spur, "Mill\nShore\nQuay\n", () => {
     write_file("cases", cases)
     expect run_command("--order order --cases cases --tolerance 0 net")
+      == CommandResult { exit_code: 1, stdout: expected }
+  })
+}
+
+test "a byte-order mark at the very start of any file is skipped" with scenarios {
+  expected = """
+    Base: 0 extra terms, 11 operations
+      Island Dam: 4 junctions, net -115.000 MW
+
+    Case storm: 0 extra terms, 6 operations
+      Island Dam: 3 junctions, net -85.000 MW
+      Island Quay: 1 junction, net -30.000 MW, cut off
+
+    """
+
+  with_order("\u{feff}{spur}", "\u{feff}Mill\nShore\nQuay\n", () => {
+    write_file("cases", "\u{feff}case storm\nout Shore Quay\n")
+    expect run_command("--order order --cases cases net")
       == CommandResult { exit_code: 1, stdout: expected }
   })
 }
