@@ -1,3 +1,4 @@
+import ./network_file
 import ./report
 import ./samples { network_of, network_of_either_kind, random_order, with_any_layout }
 import ./statements { BadFile }
@@ -10,6 +11,26 @@ test "an order reads back as it was saved, whatever the comments and line ending
   order = random_order(network, seed)
   saved = report.order_file(network, order)
   expect parse(saved, network) == order and parse(with_any_layout(saved, seed), network) == order
+}
+
+// What an editor or a parser might treat specially. Names that are drawn as text rarely have these.
+const odd_chars =
+  "a#\"\\-é\u{0}\u{b}\u{c}\u{1a}\u{1c}\u{85}\u{a0}\u{200b}\u{2028}\u{feff}\u{fffd}\u{fffe}"
+
+test "an order reads back with any name that a network accepts, first or last" (text: Text) {
+  order: List<Size> = each([2, 1], [1, 2])
+  for start in odd_chars.chars {
+    for end in odd_chars.chars {
+      name = "{start}{text}{end}"
+      network = network_file.parse(
+        "junction Dam 0\njunction Mill 1\njunction {name} 1\nline Dam Mill 1\nline Dam {name} 1"
+      ) catch BadFile(_) {
+        continue
+      }
+
+      expect parse(report.order_file(network, order), network) == order
+    }
+  }
 }
 
 test "references and blank lines are skipped" {
