@@ -27,6 +27,7 @@
 9. Taking lines out never costs more operations than the base. A case that puts lines in may.
 10. A new line is in service in its own case, and in no other.
 11. A case with no `in` gives the same block as it did before there was an `in`.
+12. `--order` accepts whatever `--save` wrote for the same network.
 
 ## Other rules
 - Both orderings count a junction's distinct neighbors, leaving out references. A tie goes to the
@@ -36,6 +37,8 @@
 - A reference's own power is ignored, except in its island's net power.
 - A flow is positive from a line's first junction to its second.
 - Names are case-sensitive words. A word that begins with # starts a comment.
+- A byte-order mark (U+FEFF) is skipped at the very start of a file. A junction's name that begins with
+  one is refused, with that reason, in whichever file and statement it appears.
 - A statement or a comment ends at LF, CR LF, CR, or Unicode's NEL, line or paragraph separator.
 - Statements may come in any order, so a line may come before its junctions.
 - A file is refused if it has no junctions, a name used twice, a line from a junction to itself, or

@@ -10,16 +10,14 @@ import ./changes { Changes }
 import ./network { Network }
 import ./network_file { NamedLine }
 import ./routes { Routes, ends }
-import ./statements { Problem, parse_number }
+import ./statements { Problem, parse_number, position_of }
 
 pub data Case { name: Text, changes: Changes = Changes {} }
 
 // Finds what a statement names in the base.
 type Names { junctions: Map<Text, Size>, routes: read Routes }
 
-fn Names.junction(self, name: Str) -> Size {
-  @junctions.get(name) else fail Problem.unknown_junction(name)
-}
+fn Names.junction(self, name: Str) -> Size { position_of(name, @junctions) }
 
 fn Names.line(self, from: Str, to: Str, number: Int?) -> Size {
   lines = @routes.between(@junction(from), @junction(to))

@@ -652,6 +652,7 @@ test "each mistake in the cases is explained, before any report" with scenarios 
     ),
     ("\nout Dam Mill one", "one isn't a line's number, such as 1 or 2"),
     ("\ncase fine", "there's already a case named fine"),
+    ("\npower \u{feff}Quay 1", "the name Quay begins with an invisible byte-order mark (U+FEFF)"),
     ("\nout Dam Quay", "there's no line between Dam and Quay"),
     ("\nout Dam Mill 3", "there's no line 3 between Dam and Mill"),
     ("\nout Market Mill", "this case already takes out that line between Market and Mill"),

@@ -5,7 +5,7 @@
 import ./islands
 import ./legacy { Line, Rating }
 import ./network { Junction, Network }
-import ./statements { BadFile, Problem, parse_number }
+import ./statements { BadFile, Problem, check_name, parse_number, position_of }
 
 // A line as a statement gives it, here or in a case.
 pub type NamedLine {
@@ -42,8 +42,7 @@ fn parse_statement(words: [Str]) -> Statement {
 }
 
 pub fn NamedLine.resolve(self, positions: Map<Text, Size>) -> Line {
-  from = positions.get(@from) else fail Problem.unknown_junction(@from)
-  to = positions.get(@to) else fail Problem.unknown_junction(@to)
+  (from, to) = (position_of(@from, positions), position_of(@to, positions))
   if from == to { fail Problem.line_to_itself(@from) }
   if @reactance == 0.0 { fail Problem.zero_reactance }
   Line { from, to, reactance: @reactance, rating: @rating }
@@ -57,6 +56,7 @@ pub fn parse(text: Str) -> Network {
     match take parsed {
       :line(line) => named_lines.push((line_number, line))
       :junction(junction) => {
+        check_name(junction.name)
         if positions.has(junction.name) { fail Problem.repeated_junction(junction.name) }
         positions[junction.name] = junctions.size
         junctions.push(junction)

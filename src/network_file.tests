@@ -59,6 +59,9 @@ expect problem_with("junction c nan") == :not_a_number("nan")
 expect problem_with("line a b 1e999") == :not_a_number("1e999")
 expect problem_with("line a b -0.0") == :zero_reactance
 expect problem_with("junction b 2") == :repeated_junction("b")
+expect problem_with("junction \u{feff}b 2 {each("", "reference")}") == :name_begins_with_mark("b")
+expect problem_with("line a \u{feff}b 1") == :name_begins_with_mark("b")
+expect problem_with("junction c\u{feff} 1") == none
 expect problem_with("line c a 1") == :unknown_junction("c")
 expect problem_with("line a B 1") == :unknown_junction("B")
 expect problem_with("line b b 1") == :line_to_itself("b")

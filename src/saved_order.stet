@@ -1,7 +1,7 @@
 // Reads an order back from text, which has one junction's name on each line.
 import ./network { Network }
 import ./order { is_order }
-import ./statements { Problem }
+import ./statements { Problem, position_of }
 
 pub data MissingJunction { name: Text }
 
@@ -19,7 +19,7 @@ pub fn parse(text: Str, network: Network) -> List<Size> {
     }
 
     [name] = words else fail Problem.not_one_name
-    junction = positions.get(name) else fail Problem.unknown_junction(name)
+    junction = position_of(name, positions)
     if is_listed[junction] { fail Problem.listed_twice(name) }
     is_listed[junction] = true
     if not network.is_reference[junction] { order.push(junction) }

@@ -41,6 +41,7 @@ test "references and blank lines are skipped" {
 test "an unknown or repeated junction is refused, and so is a second word" {
   (statement, problem) = each(
     ("J1", Problem.unknown_junction("J1")),
+    ("\u{feff}j1", Problem.name_begins_with_mark("j1")),
     ("j4", Problem.listed_twice("j4")),
     ("j0", Problem.listed_twice("j0")),
     ("j1 j2", Problem.not_one_name),

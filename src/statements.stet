@@ -6,6 +6,7 @@ pub type Problem =
   | not_a_number(Text)
   | zero_reactance
   | rating_not_positive
+  | name_begins_with_mark(Text)
   | repeated_junction(Text)
   | unknown_junction(Text)
   | line_to_itself(Text)
@@ -32,6 +33,8 @@ pub fn Problem.message(self) -> Text {
     :not_a_number(word) => "{word} isn't a number, or is too large"
     :zero_reactance => "a line's reactance can't be 0"
     :rating_not_positive => "a line's rating has to be above 0"
+    :name_begins_with_mark(rest) =>
+      "the name {rest} begins with an invisible byte-order mark (U+FEFF)"
     :repeated_junction(name) => "there's already a junction named {name}"
     :unknown_junction(name) => "there's no junction named {name}"
     :line_to_itself(name) => "a line can't join {name} to itself"
@@ -54,6 +57,18 @@ pub fn Problem.message(self) -> Text {
 pub data BadFile { line_number: Int, problem: Problem }
 
 pub fn parse_number(word: Str) -> F64 { word.to_float() else fail Problem.not_a_number(word) }
+
+// A byte-order mark is skipped at the start of a file, so a name that began with one would be
+// misread there, as a saved order's first name is.
+pub fn check_name(name: Str) {
+  if name.strip_prefix("\u{feff}") is some(rest) { fail Problem.name_begins_with_mark(rest) }
+}
+
+// Finds the junction that a statement names.
+pub fn position_of(name: Str, positions: Map<Text, Size>) -> Size {
+  check_name(name)
+  positions.get(name) else fail Problem.unknown_junction(name)
+}
 
 // A comment runs to the end of its line, so a newline that wasn't known would hide statements.
 fn with_lf_endings(text: Str) -> Text {
