@@ -1,14 +1,7 @@
 # Notes
 
 ## Open questions
-- **Should a case be able to join two of the base's references?** An `in` between two islands can
-  leave both references in one. Keeping both breaks rule 2. Dropping one breaks "the base's
-  references stay", and leaves a junction that has no turn in the saved sequence (rule 8). So that
-  block fails and names the two, even if they aren't marked, and the other cases still run. To solve
-  it instead, the owner would have to say which reference gives way, and when it's eliminated.
-- **Is rule 7 meant to keep a reference that isn't marked?** We took it so. A case can move a part
-  onto another island, whose reference then supplies it. In a copy of the network file with those
-  changes, an earlier junction in that part would take over, unless the reference were marked.
+None.
 
 ## Rules that must always hold
 1. An order has every junction exactly once, apart from each island's reference, which it never has.

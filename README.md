@@ -42,7 +42,9 @@ saved even then.
 
 Most of the time goes to solving in the old order, and depends on the network's shape. The lattice of
 90,000 junctions in test/large.sh takes about ten seconds, and the same with 360,000 about six
-minutes. A full square mesh of 90,000, the old order's bad case, takes minutes.
+minutes. A full square mesh of 90,000, the old order's bad case, takes minutes. So does a radial
+network that's listed outward from its source: over five for a tree of 50,000 junctions, against under
+a second if it's listed from its leaves inward. No order is saved without that solve.
 
 ## The network file
 
@@ -65,6 +67,10 @@ time isn't in the count of operations.
 An order also fails if a flow is too large to hold that closely. Short of that, if the reactances
 around a loop add up to 0, or nearly, both orders can give the same wrong flows, which still balance,
 and nothing warns of it.
+
+Even an ordinary series capacitor can give the old order a zero pivot, so that nothing is saved, though
+another order would solve the network. Then write an order by hand, and study the network in that.
+Try moving the junction that the message names to later in the order.
 
 ## Studying outages
 
@@ -107,11 +113,15 @@ Case tie: 1 extra term, 26 operations
 ```
 
 Each island is listed under its reference, with the sum of its powers, the reference's own included.
-The base's references stay, and a part that's *cut off* from all of them takes its first junction.
+The base's references stay, marked or not. A part that's *cut off* from them takes its first junction.
 Then come the lines whose flow, either way, exceeds their rating by more than 0.001 MW, or
 `--tolerance` if that's larger. `--flows` lists every line in service there instead. New lines come
 last, in the case's order, with `new` in place of a number. They're in the counts too, which may then
 exceed the base's.
+
+**Any reference is taken to supply its island,** even a load with no lines, which is its own reference.
+So a tie to a lone load can look like a cure: nothing is cut off, and the study may exit with 0, though
+no load has a source. The only sign is the name of the island's reference, and its net power.
 
 If the solver fails on a block, the block is one line that says why, and the rest still run. The same
 goes for a case whose new lines leave two of the base's references in one island, since an island
@@ -201,5 +211,5 @@ study, the last three are checked for each block, and one that fails shows no fl
 - An island's count of junctions and its net power, and that a block fails for any other reason only
   when it should.
 - Parsing the options and files, wording the reports and writing the saved file. That includes keeping
-  the order file's sequence, finding the line that `out` names, and giving each change to the case
-  above it.
+  the order file's sequence, finding the line that `out` names, giving each change to the case above
+  it, refusing a repeated option, and reading back whatever `--save` wrote.
