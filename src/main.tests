@@ -1,35 +1,15 @@
 // These tests run the real main, and the real C module, on a simulated machine.
 import server/scenarios { CommandResult, check_all_or_nothing, read_file, run_command, write_file }
+import ./end_to_end/networks {
+  chain, coast, coast_base, coast_flows, coast_order, hub_with_couplers, open_loop, spur,
+  spur_order, valley,
+}
+import ./end_to_end/setup { no_verdict, refusal, study_cases, with_files }
 import ./islands
 import ./legacy { Legacy, Solution }
 import ./samples {
   changes_of_either_kind, fields_of, file_of, network_that_suits_the_old_order, random_order,
   realistic_network,
-}
-
-const valley: [u8] = embed "../examples/valley.txt"
-
-// The middle of the chain comes first, so the old order takes it too early.
-const chain = """
-  junction hub 0
-  junction b -2
-  junction a -4
-  junction c -8
-  junction west -1
-  junction east -16
-  line hub b 0.5
-  line west a 1
-  line a b 1
-  line b c 1
-  line c east 1
-  """
-
-fn with_network(text: Str, scene: fn()) {
-  scenarios.run(main, autostart: false, files: [("net", text)], scene)
-}
-
-fn refusal(exit_code: u8, message: Str) -> CommandResult {
-  CommandResult { exit_code, stderr: "grid-order: {message}\n" }
 }
 
 test "the report has both orders' terms and operations, and the verdict" with scenarios {
@@ -47,20 +27,20 @@ test "the report has both orders' terms and operations, and the verdict" with sc
 
     """
 
-  with_network(chain, () => {
+  with_files(chain, () => {
     expect run_command("net") == CommandResult { stdout: expected }
   })
 }
 
 test "ratings make no difference to a comparison" with scenarios {
-  with_network(chain, () => {
+  with_files(chain, () => {
     write_file("rated", chain.replace("line hub b 0.5", "line hub b 0.5 10"))
     expect run_command("rated --flows") == run_command("net --flows")
   })
 }
 
 test "the tolerance decides whether rounding counts as a difference" with scenarios {
-  with_network(valley.utf8_lossy(), () => {
+  with_files(valley.utf8_lossy(), () => {
     usual = run_command("net")
     expect usual.exit_code == 0 and usual.stdout.starts_with("13 junctions, 14 lines, 2 islands\n")
     expect usual.stdout.contains(
@@ -75,7 +55,7 @@ test "the tolerance decides whether rounding counts as a difference" with scenar
 }
 
 test "it exits with 1 if the new order adds more terms" with scenarios {
-  with_network(file_of(network_that_suits_the_old_order()), () => {
+  with_files(file_of(network_that_suits_the_old_order()), () => {
     result = run_command("net")
     expect result.exit_code == 1 and result.stdout.contains("counted            2          3\n")
     expect result.stdout.ends_with("The old order is kept, because the new one adds more terms.\n")
@@ -95,7 +75,7 @@ test "if only the new order fails, the report has just the old one" with scenari
 
     """
 
-  with_network("{chain}\nline hub a -1", () => {
+  with_files("{chain}\nline hub a -1", () => {
     expect run_command("net") == CommandResult { exit_code: 1, stdout: expected }
   })
 }
@@ -106,9 +86,8 @@ test "it exits with 3 if the old order fails" with scenarios {
     ("line a b 1e-320", "its numbers grow too large to hold"),
   )
 
-  with_network("junction a 0\njunction b 1\n{lines}", () => {
-    expect run_command("net")
-      == refusal(3, "the old order fails, so there's nothing to compare with: {reason}")
+  with_files("junction a 0\njunction b 1\n{lines}", () => {
+    expect run_command("net") == no_verdict(reason)
   })
 }
 
@@ -117,31 +96,19 @@ test "flows that agree but don't balance get no verdict, unless the tolerance al
     with scenarios {
   network = "junction a 0\njunction b 0\njunction c -500\nline a b 0.3\nline b c 1e-13"
   reason = "its flows don't balance at junction b"
-  with_network(network, () => {
-    expect run_command("net {each("", "--tolerance 0", "--tolerance 0.03")}")
-      == refusal(3, "the old order fails, so there's nothing to compare with: {reason}")
+  with_files(network, () => {
+    expect run_command("net {each("", "--tolerance 0", "--tolerance 0.03")}") == no_verdict(reason)
     expect run_command("net --tolerance 0.1").exit_code == 0
   })
-}
-
-// Dam feeds Hub, which feeds each load by a line and then a coupler.
-fn hub_with_couplers(load_count: Size, load: Int, coupler: Str, rating: Str) -> Text {
-  var text = "junction Dam 0\njunction Hub 0\nline Dam Hub 0.1 {rating}\n"
-  for i in 1..=load_count {
-    text.add("junction a{i} 0\njunction b{i} {-load}\n")
-    text.add("line Hub a{i} 0.3\nline a{i} b{i} {coupler}\n")
-  }
-
-  text
 }
 
 // Each junction is well within 0.001 MW of balance, but Dam Hub is 0.0065 MW out.
 test "nor do flows whose small errors add up on one line, unless the tolerance allows it"
     with scenarios {
   reason = "its flows don't balance closely enough to trust the line from Dam to Hub"
-  with_network(hub_with_couplers(100, 10, "1e-10", "999.998"), () => {
+  with_files(hub_with_couplers(100, 10, "1e-10", "999.998"), () => {
     expect run_command("--save order net {each("", "--tolerance 0", "--tolerance 0.006")}")
-      == refusal(3, "the old order fails, so there's nothing to compare with: {reason}")
+      == no_verdict(reason)
     expect read_file("order") == none
 
     expect run_command("--save order net --tolerance 0.008").exit_code == 0
@@ -150,36 +117,25 @@ test "nor do flows whose small errors add up on one line, unless the tolerance a
   })
 }
 
-// With a line from C to A of 0.003, the loop's reactances add up to 0, so no flows solve it.
-const open_loop = """
-  junction A 0
-  junction B -10
-  junction C -20
-  line A B 0.28
-  line B C -0.283
-  """
-
 test "a network with no solution gets no verdict, and no order is saved" with scenarios {
   reason = "its flows don't balance at junction B"
-  with_network("{open_loop}\nline C A 0.003", () => {
-    expect run_command("--flows --save order net")
-      == refusal(3, "the old order fails, so there's nothing to compare with: {reason}")
+  with_files("{open_loop}\nline C A 0.003", () => {
+    expect run_command("--flows --save order net") == no_verdict(reason)
     expect run_command("--order order net") == refusal(2, "order: no such file or folder")
   })
 }
 
 test "nor do flows that are too large to hold, unless the tolerance allows it" with scenarios {
   reason = "its numbers grow too large to hold"
-  with_network("junction a 0\njunction b -100000000000000.01\nline a b 1", () => {
-    expect run_command("net")
-      == refusal(3, "the old order fails, so there's nothing to compare with: {reason}")
+  with_files("junction a 0\njunction b -100000000000000.01\nline a b 1", () => {
+    expect run_command("net") == no_verdict(reason)
     expect run_command("net --tolerance 0.1").exit_code == 0
   })
 }
 
 // `answer_next` stands in for a bug in the C module.
 test "if the C module fails a check, it exits with 3 and saves nothing" with scenarios {
-  with_network("junction a 0\njunction b -1\nline a b 1", () => {
+  with_files("junction a 0\njunction b -1\nline a b 1", () => {
     Legacy.order_by_connections.answer_next([0])
     expect run_command("net --save order")
       == refusal(3, "bug: the C module and the command disagree on what an order holds")
@@ -192,7 +148,7 @@ test "if the C module fails a check, it exits with 3 and saves nothing" with sce
 }
 
 test "it exits with 2 for a bad file or option" with scenarios {
-  with_network("junction a 0\nline a b 1", () => {
+  with_files("junction a 0\nline a b 1", () => {
     expect run_command("net") == refusal(2, "net:2: there's no junction named b")
     expect run_command("absent") == refusal(2, "absent: no such file or folder")
     expect run_command("net --tolerance -1")
@@ -210,19 +166,19 @@ test "each mistake in a file is explained" with scenarios {
     ("junction c 0 reference\nline a c 1", "c is in the same island as the reference a"),
   )
 
-  with_network("junction a 0 reference\n{statement}\njunction b 1", () => {
+  with_files("junction a 0 reference\n{statement}\njunction b 1", () => {
     expect run_command("net") == refusal(2, "net:2: {message}")
   })
 }
 
 test "a file with no junctions is refused" with scenarios {
-  with_network("# Nothing yet", () => {
+  with_files("# Nothing yet", () => {
     expect run_command("net") == refusal(2, "net: it has no junctions")
   })
 }
 
 test "a name can't send control characters to the terminal" with scenarios {
-  with_network(valley.utf8_lossy().replace("Market", "\x1b[2JMarket"), () => {
+  with_files(valley.utf8_lossy().replace("Market", "\x1b[2JMarket"), () => {
     report = run_command("net").stdout
     expect report.contains("Market") and not report.has(0x1b)
   })
@@ -230,14 +186,14 @@ test "a name can't send control characters to the terminal" with scenarios {
 
 test "nor can it in the list of flows, or in the reason that the new order fails" with scenarios {
   network = "{chain}\nline hub a -1".replace(" a ", " \x1b[2Ja ")
-  with_network(network, () => {
+  with_files(network, () => {
     report = run_command("net --flows").stdout
     expect report.count("[2Ja") == 4 and not report.has(0x1b)
   })
 }
 
 test "if no flow differs, no line is named" with scenarios {
-  with_network(each("junction a 0", "junction a 0\njunction b 1\nline a b 1"), () => {
+  with_files(each("junction a 0", "junction a 0\njunction b 1\nline a b 1"), () => {
     expect run_command("net --tolerance 0").stdout
       .ends_with("Largest difference in a flow: none\nTolerance: 0 MW\nThe new order is adopted.\n")
   })
@@ -253,19 +209,19 @@ test "--flows lists each line before the summary" with scenarios {
     c     east  16.000000  16.000000           0
     """
 
-  with_network(chain, () => {
+  with_files(chain, () => {
     expect run_command("net --flows").stdout == "{expected}\n\n{run_command("net").stdout}"
   })
 }
 
 test "--flows has just the old order's if the new one fails" with scenarios {
-  with_network("{chain}\nline hub a -1", () => {
+  with_files("{chain}\nline hub a -1", () => {
     expect run_command("net --flows").stdout.starts_with("From  To     Old order\nhub   b ")
   })
 }
 
 test "--save writes the new order if it's adopted, and otherwise the old one" with scenarios {
-  with_network(chain, () => {
+  with_files(chain, () => {
     expect run_command("net --save order") == run_command("net")
     expect read_file("order") == "west\na\nb\nc\neast\n"
 
@@ -277,14 +233,13 @@ test "--save writes the new order if it's adopted, and otherwise the old one" wi
 test "a run that reaches no verdict leaves the saved order alone" with scenarios {
   singular = "junction a 0\njunction b 1\nline a b 1\nline a b -1"
   (text, exit_code) = each(("", 2), ("line", 2), (singular, 3))
-  with_network(text, () => {
-    write_file("order", "b\n")
+  with_files(text, order: "b\n", () => {
     expect run_command("net --save order").exit_code == exit_code and read_file("order") == "b\n"
   })
 }
 
 test "--save won't overwrite the network, and reports a file that it can't write" with scenarios {
-  with_network(chain, () => {
+  with_files(chain, () => {
     expect run_command("net --save ./net") == refusal(2, "--save would overwrite the network")
     expect read_file("net") == chain
     expect run_command("net --save absent/order")
@@ -293,14 +248,11 @@ test "--save won't overwrite the network, and reports a file that it can't write
 }
 
 test "whatever fails, the saved order is the last one or the new one" with scenarios {
-  with_network(chain, () => {
-    write_file("order", "b\n")
-    check_all_or_nothing("net --save order")
-  })
+  with_files(chain, order: "b\n", () => { check_all_or_nothing("net --save order") })
 }
 
 test "a file whose lines end in CR is read whole, even after a comment" with scenarios {
-  with_network(
+  with_files(
     "junction Dam 0 reference  # the slack\rjunction Mill -65\rline Dam Mill 0.04\r",
     () => {
       expect run_command("net --save order").stdout.starts_with("2 junctions, 1 line, 1 island\n")
@@ -310,7 +262,7 @@ test "a file whose lines end in CR is read whole, even after a comment" with sce
 }
 
 test "a junction whose name begins with a byte-order mark is refused, and told why" with scenarios {
-  with_network("junction Dam 0\njunction \u{feff}Mill -5\nline Dam \u{feff}Mill 0.1\n", () => {
+  with_files("junction Dam 0\njunction \u{feff}Mill -5\nline Dam \u{feff}Mill 0.1\n", () => {
     expect run_command("--save order net")
       == refusal(2, "net:2: the name Mill begins with an invisible byte-order mark (U+FEFF)")
     expect read_file("order") == none
@@ -318,30 +270,6 @@ test "a junction whose name begins with a byte-order mark is refused, and told w
 }
 
 // Studies in a saved order.
-
-const coast = """
-  junction Dam 0 reference
-  junction Mill -60
-  junction Market -50
-  junction Works -40
-  junction Shore -20
-  junction Quay -30
-  line Dam Mill 0.1 120
-  line Mill Dam 0.1 120
-  line Mill Market 0.1
-  line Market Works 0.1 60
-  line Dam Works 0.2 100
-  line Market Shore 0.1
-  line Shore Quay 0.1 30
-  """
-
-fn with_order(network: Str, order: Str, scene: fn()) {
-  scenarios.run(main, autostart: false, files: [("net", network), ("order", order)], scene)
-}
-
-fn with_coast(scene: fn()) {
-  with_order(coast, "Mill\nWorks\nMarket\nShore\nQuay\n", scene)
-}
 
 test "--order solves in the order that --save wrote, and in no other" with scenarios {
   compared = """
@@ -358,22 +286,10 @@ test "--order solves in the order that --save wrote, and in no other" with scena
 
     """
 
-  studied = """
-    Base: 0 extra terms, 21 operations
-      Island Dam: 6 junctions, net -200.000 MW
-      Line Dam Mill 1: 68.889 MW
-      Line Mill Dam 2: -68.889 MW
-      Line Mill Market: 77.778 MW
-      Line Market Works: -22.222 MW
-      Line Dam Works: 62.222 MW
-      Line Market Shore: 50.000 MW
-      Line Shore Quay: 30.000 MW
-
-    """
-
-  with_network(coast, () => {
+  with_files(coast, () => {
     expect run_command("--save order net") == CommandResult { stdout: compared }
-    expect run_command("--order order --flows net") == CommandResult { stdout: studied }
+    expect run_command("--order order --flows net")
+      == CommandResult { stdout: "{coast_base}\n{coast_flows}\n" }
     expect Legacy.order_by_connections.calls.size == 1 and Legacy.solve.calls.size == 3
   })
 }
@@ -386,7 +302,7 @@ test "without --flows, just the overloaded lines are listed, and it exits with 1
 
     """
 
-  with_order("junction a 0\njunction b -3000\nline a b 1 1500\nline b a 1 1499.5", "b", () => {
+  with_files("junction a 0\njunction b -3000\nline a b 1 1500\nline b a 1 1499.5", "b", () => {
     expect run_command("--order order net") == CommandResult { exit_code: 1, stdout: expected }
     expect run_command("--order order net --tolerance 0.5").exit_code == 0
   })
@@ -406,14 +322,14 @@ test "couplers that rounding doesn't spoil are solved, and hide no overload" wit
 
     """
 
-  with_order(hub_with_couplers(3, 100, "1e-6", "299.7"), "b1\na1\nb2\na2\nb3\na3\nHub\n", () => {
+  with_files(hub_with_couplers(3, 100, "1e-6", "299.7"), "b1\na1\nb2\na2\nb3\na3\nHub\n", () => {
     expect run_command("--order order --flows net")
       == CommandResult { exit_code: 1, stdout: expected }
   })
 }
 
 test "no flow reads -0.000" with scenarios {
-  with_order("junction a 0\njunction b {each("0", "0.0004")}\nline a b -1", "b", () => {
+  with_files("junction a 0\njunction b {each("0", "0.0004")}\nline a b -1", "b", () => {
     expect run_command("--order order net --flows").stdout.ends_with("Line a b: 0.000 MW\n")
   })
 }
@@ -425,7 +341,7 @@ test "a base that the solver fails on takes one line, and it exits with 3" with 
     ("line a b 0.3\nline b c 1e-13", "its flows don't balance at junction b"),
   )
 
-  with_order("junction a 0\njunction b 0\njunction c -500\n{lines}", "b\nc", () => {
+  with_files("junction a 0\njunction b 0\njunction c -500\n{lines}", "b\nc", () => {
     expect run_command("--order order net")
       == CommandResult { exit_code: 3, stdout: "Base fails: {reason}\n" }
   })
@@ -439,13 +355,13 @@ test "each mistake in an order is explained" with scenarios {
     ("Mill Works", "order:1: expected one junction's name"),
   )
 
-  with_order(coast, order, () => {
+  with_files(coast, order, () => {
     expect run_command("--order order net") == refusal(2, message)
   })
 }
 
 test "--order needs its file, and can't go with --save" with scenarios {
-  with_coast(() => {
+  with_files(coast, coast_order, () => {
     expect run_command("--order absent net") == refusal(2, "absent: no such file or folder")
     expect run_command("--order order --save new net")
       == refusal(2, "--save can't be used with --order (see --help)")
@@ -454,9 +370,22 @@ test "--order needs its file, and can't go with --save" with scenarios {
 }
 
 test "each case starts from the base, and lists its overloaded lines" with scenarios {
+  cases = """
+    # Tomorrow's work
+    case circuit
+    out Mill Dam 1
+    power Mill -100
+
+    case both # the whole route
+    out Dam Mill 2
+    out Dam Mill 1
+
+    case quiet
+
+    """
+
   expected = """
-    Base: 0 extra terms, 21 operations
-      Island Dam: 6 junctions, net -200.000 MW
+    {coast_base}
 
     Case circuit: 0 extra terms, 21 operations
       Island Dam: 6 junctions, net -240.000 MW
@@ -472,40 +401,16 @@ test "each case starts from the base, and lists its overloaded lines" with scena
 
     """
 
-  with_coast(() => {
-    write_file(
-      "cases",
-      """
-        # Tomorrow's work
-        case circuit
-        out Mill Dam 1
-        power Mill -100
-
-        case both # the whole route
-        out Dam Mill 2
-        out Dam Mill 1
-
-        case quiet
-
-        """,
-    )
-    expect run_command("--order order --cases cases net")
-      == CommandResult { exit_code: 1, stdout: expected }
+  with_files(coast, coast_order, cases, () => {
+    expect study_cases() == CommandResult { exit_code: 1, stdout: expected }
   })
 }
 
 test "a part that's cut off is listed, and --flows leaves out the lines that are out"
     with scenarios {
   expected = """
-    Base: 0 extra terms, 21 operations
-      Island Dam: 6 junctions, net -200.000 MW
-      Line Dam Mill 1: 68.889 MW
-      Line Mill Dam 2: -68.889 MW
-      Line Mill Market: 77.778 MW
-      Line Market Works: -22.222 MW
-      Line Dam Works: 62.222 MW
-      Line Market Shore: 50.000 MW
-      Line Shore Quay: 30.000 MW
+    {coast_base}
+    {coast_flows}
 
     Case spur: 0 extra terms, 12 operations
       Island Dam: 4 junctions, net -150.000 MW
@@ -528,14 +433,10 @@ test "a part that's cut off is listed, and --flows leaves out the lines that are
 
     """
 
-  with_coast(() => {
-    write_file(
-      "cases",
-      "case spur\r\nout Shore Market\r\npower Shore 30\r\n"
-        + "case storm\r\nout Quay Shore 1\r\nout Mill Market\r\nout Dam Works\r\n",
-    )
-    expect run_command("--order order --cases cases --flows net")
-      == CommandResult { exit_code: 1, stdout: expected }
+  cases = "case spur\r\nout Shore Market\r\npower Shore 30\r\n"
+    + "case storm\r\nout Quay Shore 1\r\nout Mill Market\r\nout Dam Works\r\n"
+  with_files(coast, coast_order, cases, () => {
+    expect study_cases("--flows") == CommandResult { exit_code: 1, stdout: expected }
   })
 }
 
@@ -568,10 +469,10 @@ test "an island of the base isn't cut off, and the order may name its reference"
 
     """
 
-  with_order(network, "Hub\nFarm # a reference, now that its line is gone\n\nA\nB\nC\n", () => {
-    write_file("cases", "case calm\npower C 0\ncase open\npower Farm -0.0001\n")
-    expect run_command("--order order --cases cases --tolerance 0.5 net")
-      == CommandResult { stdout: expected }
+  order = "Hub\nFarm # a reference, now that its line is gone\n\nA\nB\nC\n"
+  cases = "case calm\npower C 0\ncase open\npower Farm -0.0001\n"
+  with_files(network, order, cases, () => {
+    expect study_cases("--tolerance 0.5") == CommandResult { stdout: expected }
   })
 }
 
@@ -599,10 +500,9 @@ test "the cases after one that fails still run" with scenarios {
 
     """
 
-  with_order(network, "Cap\nMill\n", () => {
-    write_file("cases", "case one\nout Dam Cap 2\ncase peak\npower Mill -45\n")
-    expect run_command("--order order --cases cases net")
-      == CommandResult { exit_code: 3, stdout: expected }
+  cases = "case one\nout Dam Cap 2\ncase peak\npower Mill -45\n"
+  with_files(network, "Cap\nMill\n", cases, () => {
+    expect study_cases() == CommandResult { exit_code: 3, stdout: expected }
   })
 }
 
@@ -615,10 +515,9 @@ test "so do those after a base that fails" with scenarios {
 
     """
 
-  with_order("junction a 0\njunction b 1\nline a b 1\nline a b -1", "b", () => {
-    write_file("cases", "case open\nout a b 2")
-    expect run_command("--order order --cases cases net")
-      == CommandResult { exit_code: 3, stdout: expected }
+  cases = "case open\nout a b 2"
+  with_files("junction a 0\njunction b 1\nline a b 1\nline a b -1", "b", cases, () => {
+    expect study_cases() == CommandResult { exit_code: 3, stdout: expected }
   })
 }
 
@@ -634,12 +533,11 @@ test "a block that fails a check or runs out of memory takes one line too" with 
 
     """
 
-  with_order("junction a 0\njunction b -1\nline a b 1", "b", () => {
-    write_file("cases", "case first\ncase second")
+  cases = "case first\ncase second"
+  with_files("junction a 0\njunction b -1\nline a b 1", "b", cases, () => {
     Legacy.solve.answer_next(Solution { extra_terms: 1, operations: 1, flows: [1.0] })
     Legacy.solve.answer_next(legacy.OutOfMemory {})
-    expect run_command("--order order --cases cases net")
-      == CommandResult { exit_code: 3, stdout: expected }
+    expect study_cases() == CommandResult { exit_code: 3, stdout: expected }
   })
 }
 
@@ -659,31 +557,20 @@ test "each mistake in the cases is explained, before any report" with scenarios 
     ("power Quay 1\npower Quay 1", "this case already changes the power of Quay"),
   )
 
-  with_coast(() => {
-    write_file("cases", "case fine\nout Mill Market\n{statements}\n")
-    expect run_command("--order order --cases cases net") == refusal(2, "cases:4: {message}")
+  cases = "case fine\nout Mill Market\n{statements}\n"
+  with_files(coast, coast_order, cases, () => {
+    expect study_cases() == refusal(2, "cases:4: {message}")
   })
 }
 
 test "--cases needs its file, and --order" with scenarios {
-  with_coast(() => {
+  with_files(coast, coast_order, () => {
     expect run_command("--order order --cases absent net")
       == refusal(2, "absent: no such file or folder")
     write_file("cases", "case quiet")
     expect run_command("--cases cases net") == refusal(2, "--cases needs --order (see --help)")
   })
 }
-
-const spur = """
-  junction Dam 0 reference
-  junction Mill -65
-  junction Shore -20
-  junction Quay -30
-  line Dam Mill 0.04
-  line Dam Mill 0.04
-  line Mill Shore 0.1 50
-  line Shore Quay 0.1
-  """
 
 test "an option that's given twice is refused, even with the same value" with scenarios {
   (arguments, option) = each(
@@ -693,7 +580,7 @@ test "an option that's given twice is refused, even with the same value" with sc
     ("--save first --save second net", "--save"),
   )
 
-  with_order(spur, "Mill\nShore\nQuay\n", () => {
+  with_files(spur, spur_order, () => {
     write_file("storms", "case storm\nout Shore Quay\n")
     write_file("ties", "case tie\nin Dam Quay 0.1\n")
     expect run_command(arguments) == refusal(2, "{option} was given twice (see --help)")
@@ -720,10 +607,8 @@ test "even with --tolerance 0, a line is only overloaded by more than 0.001 MW" 
 
     """
 
-  with_order(spur, "Mill\nShore\nQuay\n", () => {
-    write_file("cases", cases)
-    expect run_command("--order order --cases cases --tolerance 0 net")
-      == CommandResult { exit_code: 1, stdout: expected }
+  with_files(spur, spur_order, cases, () => {
+    expect study_cases("--tolerance 0") == CommandResult { exit_code: 1, stdout: expected }
   })
 }
 
@@ -738,33 +623,25 @@ test "a byte-order mark at the very start of any file is skipped" with scenarios
 
     """
 
-  with_order("\u{feff}{spur}", "\u{feff}Mill\nShore\nQuay\n", () => {
-    write_file("cases", "\u{feff}case storm\nout Shore Quay\n")
-    expect run_command("--order order --cases cases net")
-      == CommandResult { exit_code: 1, stdout: expected }
+  cases = "\u{feff}case storm\nout Shore Quay\n"
+  with_files("\u{feff}{spur}", "\u{feff}Mill\nShore\nQuay\n", cases, () => {
+    expect study_cases() == CommandResult { exit_code: 1, stdout: expected }
   })
 }
 
 test "no name in a study can send control characters to the terminal" with scenarios {
-  with_order("junction \x1b[2Ja 0\njunction b 1\nline \x1b[2Ja b 1", "b", () => {
-    write_file("cases", "case \x1b[2Jquiet")
-    report = run_command("--order order --cases cases --flows net").stdout
+  cases = "case \x1b[2Jquiet"
+  with_files("junction \x1b[2Ja 0\njunction b 1\nline \x1b[2Ja b 1", "b", cases, () => {
+    report = study_cases("--flows").stdout
     expect report.count("[2J") == 5 and not report.has(0x1b)
 
     write_file("cases", "case \x1b[2Jquiet\ncase \x1b[2Jquiet")
-    message = run_command("--order order --cases cases net").stderr
+    message = study_cases().stderr
     expect message.contains("quiet") and not message.has(0x1b)
   })
 }
 
 // Cases with new lines.
-
-fn expect_on_coast(options: Str, cases: Str, expected: CommandResult) {
-  with_coast(() => {
-    write_file("cases", cases)
-    expect run_command("--order order --cases cases {options} net") == expected
-  })
-}
 
 test "a new line can cure an outage, or be overloaded itself" with scenarios {
   cases = """
@@ -782,8 +659,7 @@ test "a new line can cure an outage, or be overloaded itself" with scenarios {
     """
 
   expected = """
-    Base: 0 extra terms, 21 operations
-      Island Dam: 6 junctions, net -200.000 MW
+    {coast_base}
 
     Case storm: 0 extra terms, 12 operations
       Island Dam: 4 junctions, net -150.000 MW
@@ -798,21 +674,16 @@ test "a new line can cure an outage, or be overloaded itself" with scenarios {
 
     """
 
-  expect_on_coast("", cases, CommandResult { exit_code: 1, stdout: expected })
+  with_files(coast, coast_order, cases, () => {
+    expect study_cases() == CommandResult { exit_code: 1, stdout: expected }
+  })
 }
 
 test "--flows lists new lines last, in their own case alone, and renumbers nothing" with scenarios {
   cases = "case both\nin Quay Shore 0.1\nin Dam Mill 0.05 50\ncase after\n"
   expected = """
-    Base: 0 extra terms, 21 operations
-      Island Dam: 6 junctions, net -200.000 MW
-      Line Dam Mill 1: 68.889 MW
-      Line Mill Dam 2: -68.889 MW
-      Line Mill Market: 77.778 MW
-      Line Market Works: -22.222 MW
-      Line Dam Works: 62.222 MW
-      Line Market Shore: 50.000 MW
-      Line Shore Quay: 30.000 MW
+    {coast_base}
+    {coast_flows}
 
     Case both: 0 extra terms, 21 operations
       Island Dam: 6 junctions, net -200.000 MW
@@ -828,31 +699,20 @@ test "--flows lists new lines last, in their own case alone, and renumbers nothi
 
     Case after: 0 extra terms, 21 operations
       Island Dam: 6 junctions, net -200.000 MW
-      Line Dam Mill 1: 68.889 MW
-      Line Mill Dam 2: -68.889 MW
-      Line Mill Market: 77.778 MW
-      Line Market Works: -22.222 MW
-      Line Dam Works: 62.222 MW
-      Line Market Shore: 50.000 MW
-      Line Shore Quay: 30.000 MW
+    {coast_flows}
 
     """
 
-  expect_on_coast("--flows", cases, CommandResult { exit_code: 1, stdout: expected })
+  with_files(coast, coast_order, cases, () => {
+    expect study_cases("--flows") == CommandResult { exit_code: 1, stdout: expected }
+  })
 }
 
 test "out and in between the same two junctions replace a line" with scenarios {
   cases = "case rebuilt\nin Shore Quay 0.05 45\nout Quay Shore\npower Quay -45\n"
   expected = """
-    Base: 0 extra terms, 21 operations
-      Island Dam: 6 junctions, net -200.000 MW
-      Line Dam Mill 1: 68.889 MW
-      Line Mill Dam 2: -68.889 MW
-      Line Mill Market: 77.778 MW
-      Line Market Works: -22.222 MW
-      Line Dam Works: 62.222 MW
-      Line Market Shore: 50.000 MW
-      Line Shore Quay: 30.000 MW
+    {coast_base}
+    {coast_flows}
 
     Case rebuilt: 0 extra terms, 21 operations
       Island Dam: 6 junctions, net -215.000 MW
@@ -866,14 +726,15 @@ test "out and in between the same two junctions replace a line" with scenarios {
 
     """
 
-  expect_on_coast("--flows", cases, CommandResult { stdout: expected })
+  with_files(coast, coast_order, cases, () => {
+    expect study_cases("--flows") == CommandResult { stdout: expected }
+  })
 }
 
 test "the terms and operations include the new lines" with scenarios {
   cases = "case ring\nin Mill Quay 0.2\ncase direct\nin Dam Quay 0.2\n"
   expected = """
-    Base: 0 extra terms, 21 operations
-      Island Dam: 6 junctions, net -200.000 MW
+    {coast_base}
 
     Case ring: 1 extra term, 31 operations
       Island Dam: 6 junctions, net -200.000 MW
@@ -883,14 +744,15 @@ test "the terms and operations include the new lines" with scenarios {
 
     """
 
-  expect_on_coast("", cases, CommandResult { stdout: expected })
+  with_files(coast, coast_order, cases, () => {
+    expect study_cases() == CommandResult { stdout: expected }
+  })
 }
 
 test "a new line that cancels another fails just its own case" with scenarios {
   cases = "case cancels\nin Shore Quay -0.1\ncase next\nin Shore Quay 0.1\n"
   expected = """
-    Base: 0 extra terms, 21 operations
-      Island Dam: 6 junctions, net -200.000 MW
+    {coast_base}
 
     Case cancels fails: it meets a zero pivot at junction Quay
 
@@ -899,7 +761,9 @@ test "a new line that cancels another fails just its own case" with scenarios {
 
     """
 
-  expect_on_coast("", cases, CommandResult { exit_code: 3, stdout: expected })
+  with_files(coast, coast_order, cases, () => {
+    expect study_cases() == CommandResult { exit_code: 3, stdout: expected }
+  })
 }
 
 test "so does one that closes a loop with no solution" with scenarios {
@@ -914,10 +778,9 @@ test "so does one that closes a loop with no solution" with scenarios {
 
     """
 
-  with_order(open_loop, "B\nC\n", () => {
-    write_file("cases", "case closed\nin C A 0.003\ncase open")
-    expect run_command("--order order --cases cases net")
-      == CommandResult { exit_code: 3, stdout: expected }
+  cases = "case closed\nin C A 0.003\ncase open"
+  with_files(open_loop, "B\nC\n", cases, () => {
+    expect study_cases() == CommandResult { exit_code: 3, stdout: expected }
   })
 }
 
@@ -937,7 +800,7 @@ test "each mistake with a new line is explained, before any report" with scenari
     ),
   )
 
-  expect_on_coast("", cases, refusal(2, message))
+  with_files(coast, coast_order, cases, () => { expect study_cases() == refusal(2, message) })
 }
 
 test "a case can move a load to another island, but fails if it joins their references"
@@ -966,10 +829,9 @@ test "a case can move a load to another island, but fails if it joins their refe
 
     """
 
-  with_order(network, "Mill\nFarm\n", () => {
-    write_file("cases", "case joined\nin Farm Mill 0.1\ncase moved\nin Farm Mill 0.1\nout Dam Mill")
-    expect run_command("--order order --cases cases net")
-      == CommandResult { exit_code: 3, stdout: expected }
+  cases = "case joined\nin Farm Mill 0.1\ncase moved\nin Farm Mill 0.1\nout Dam Mill"
+  with_files(network, "Mill\nFarm\n", cases, () => {
+    expect study_cases() == CommandResult { exit_code: 3, stdout: expected }
   })
 }
 
@@ -1020,9 +882,9 @@ test "each case reads as the network with just its changes written in" (seed: u3
     3,
     i => as_case_and_as_network(base, changes_of_either_kind(base, seed ^ u32(i))),
   )
-  with_order(file_of(base), report.order_file(base, random_order(base, seed)), () => {
-    write_file("cases", List.filled_by(3, i => "case c{i}\n{variants[i].0}").join(""))
-    printed = run_command("--order order --cases cases --flows net").stdout
+  cases = List.filled_by(3, i => "case c{i}\n{variants[i].0}").join("")
+  with_files(file_of(base), report.order_file(base, random_order(base, seed)), cases, () => {
+    printed = study_cases("--flows").stdout
     blocks = printed.split_text("\n\n").list()
     expect blocks.size == 4
     for i, variant in variants {
