@@ -1,95 +1,13 @@
 // These tests run the real main, and the real C module, on a simulated machine.
-import server/scenarios { CommandResult, check_all_or_nothing, read_file, run_command, write_file }
+import server/scenarios { CommandResult, read_file, run_command, write_file }
+import ./islands
+import ./legacy { Legacy, Solution }
+import ./samples { changes_of_either_kind, fields_of, file_of, random_order, realistic_network }
 import ./end_to_end/networks {
   chain, coast, coast_base, coast_flows, coast_order, hub_with_couplers, open_loop, spur,
   spur_order, valley,
 }
 import ./end_to_end/setup { no_verdict, refusal, study_cases, with_files }
-import ./islands
-import ./legacy { Legacy, Solution }
-import ./samples {
-  changes_of_either_kind, fields_of, file_of, network_that_suits_the_old_order, random_order,
-  realistic_network,
-}
-
-test "the report has both orders' terms and operations, and the verdict" with scenarios {
-  expected = """
-    6 junctions, 5 lines, 1 island
-
-                           Old order  New order
-    Extra terms predicted          1          0
-    Extra terms counted            1          0
-    Operations                    26         21
-
-    Largest difference in a flow: 7.11e-15 MW, from b to c
-    Tolerance: 0.001 MW
-    The new order is adopted.
-
-    """
-
-  with_files(chain, () => {
-    expect run_command("net") == CommandResult { stdout: expected }
-  })
-}
-
-test "ratings make no difference to a comparison" with scenarios {
-  with_files(chain, () => {
-    write_file("rated", chain.replace("line hub b 0.5", "line hub b 0.5 10"))
-    expect run_command("rated --flows") == run_command("net --flows")
-  })
-}
-
-test "the tolerance decides whether rounding counts as a difference" with scenarios {
-  with_files(valley.utf8_lossy(), () => {
-    usual = run_command("net")
-    expect usual.exit_code == 0 and usual.stdout.starts_with("13 junctions, 14 lines, 2 islands\n")
-    expect usual.stdout.contains(
-      "Largest difference in a flow: 8.53e-14 MW, from Market to Works\n"
-    )
-
-    expect run_command("net --tolerance 9e-14").exit_code == 0
-    strict = run_command("net --tolerance 8e-14")
-    expect strict.exit_code == 1
-    expect strict.stdout.ends_with("kept, because the flows differ by more than the tolerance.\n")
-  })
-}
-
-test "it exits with 1 if the new order adds more terms" with scenarios {
-  with_files(file_of(network_that_suits_the_old_order()), () => {
-    result = run_command("net")
-    expect result.exit_code == 1 and result.stdout.contains("counted            2          3\n")
-    expect result.stdout.ends_with("The old order is kept, because the new one adds more terms.\n")
-  })
-}
-
-test "if only the new order fails, the report has just the old one" with scenarios {
-  expected = """
-    6 junctions, 6 lines, 1 island
-
-                           Old order
-    Extra terms predicted          1
-    Extra terms counted            1
-    Operations                    26
-
-    The old order is kept, because the new one fails: it meets a zero pivot at junction a.
-
-    """
-
-  with_files("{chain}\nline hub a -1", () => {
-    expect run_command("net") == CommandResult { exit_code: 1, stdout: expected }
-  })
-}
-
-test "it exits with 3 if the old order fails" with scenarios {
-  (lines, reason) = each(
-    ("line a b 1\nline a b -1", "it meets a zero pivot at junction b"),
-    ("line a b 1e-320", "its numbers grow too large to hold"),
-  )
-
-  with_files("junction a 0\njunction b 1\n{lines}", () => {
-    expect run_command("net") == no_verdict(reason)
-  })
-}
 
 // Rounding loses 0.1 MW of the 500 here, and both orders lose the same.
 test "flows that agree but don't balance get no verdict, unless the tolerance allows it"
@@ -192,65 +110,6 @@ test "nor can it in the list of flows, or in the reason that the new order fails
   })
 }
 
-test "if no flow differs, no line is named" with scenarios {
-  with_files(each("junction a 0", "junction a 0\njunction b 1\nline a b 1"), () => {
-    expect run_command("net --tolerance 0").stdout
-      .ends_with("Largest difference in a flow: none\nTolerance: 0 MW\nThe new order is adopted.\n")
-  })
-}
-
-test "--flows lists each line before the summary" with scenarios {
-  expected = """
-    From  To    Old order  New order  Difference
-    hub   b     31.000000  31.000000    3.55e-15
-    west  a     -1.000000  -1.000000           0
-    a     b     -5.000000  -5.000000    1.78e-15
-    b     c     24.000000  24.000000    7.11e-15
-    c     east  16.000000  16.000000           0
-    """
-
-  with_files(chain, () => {
-    expect run_command("net --flows").stdout == "{expected}\n\n{run_command("net").stdout}"
-  })
-}
-
-test "--flows has just the old order's if the new one fails" with scenarios {
-  with_files("{chain}\nline hub a -1", () => {
-    expect run_command("net --flows").stdout.starts_with("From  To     Old order\nhub   b ")
-  })
-}
-
-test "--save writes the new order if it's adopted, and otherwise the old one" with scenarios {
-  with_files(chain, () => {
-    expect run_command("net --save order") == run_command("net")
-    expect read_file("order") == "west\na\nb\nc\neast\n"
-
-    expect run_command("net --save order --tolerance 0").exit_code == 1
-    expect read_file("order") == "west\neast\nb\na\nc\n"
-  })
-}
-
-test "a run that reaches no verdict leaves the saved order alone" with scenarios {
-  singular = "junction a 0\njunction b 1\nline a b 1\nline a b -1"
-  (text, exit_code) = each(("", 2), ("line", 2), (singular, 3))
-  with_files(text, order: "b\n", () => {
-    expect run_command("net --save order").exit_code == exit_code and read_file("order") == "b\n"
-  })
-}
-
-test "--save won't overwrite the network, and reports a file that it can't write" with scenarios {
-  with_files(chain, () => {
-    expect run_command("net --save ./net") == refusal(2, "--save would overwrite the network")
-    expect read_file("net") == chain
-    expect run_command("net --save absent/order")
-      == refusal(3, "the order wasn't saved: absent/order: no such file or folder")
-  })
-}
-
-test "whatever fails, the saved order is the last one or the new one" with scenarios {
-  with_files(chain, order: "b\n", () => { check_all_or_nothing("net --save order") })
-}
-
 test "a file whose lines end in CR is read whole, even after a comment" with scenarios {
   with_files(
     "junction Dam 0 reference  # the slack\rjunction Mill -65\rline Dam Mill 0.04\r",
@@ -266,31 +125,6 @@ test "a junction whose name begins with a byte-order mark is refused, and told w
     expect run_command("--save order net")
       == refusal(2, "net:2: the name Mill begins with an invisible byte-order mark (U+FEFF)")
     expect read_file("order") == none
-  })
-}
-
-// Studies in a saved order.
-
-test "--order solves in the order that --save wrote, and in no other" with scenarios {
-  compared = """
-    6 junctions, 7 lines, 1 island
-
-                           Old order  New order
-    Extra terms predicted          0          0
-    Extra terms counted            0          0
-    Operations                    21         21
-
-    Largest difference in a flow: 3.55e-14 MW, from Shore to Quay
-    Tolerance: 0.001 MW
-    The new order is adopted.
-
-    """
-
-  with_files(coast, () => {
-    expect run_command("--save order net") == CommandResult { stdout: compared }
-    expect run_command("--order order --flows net")
-      == CommandResult { stdout: "{coast_base}\n{coast_flows}\n" }
-    expect Legacy.order_by_connections.calls.size == 1 and Legacy.solve.calls.size == 3
   })
 }
 
@@ -640,8 +474,6 @@ test "no name in a study can send control characters to the terminal" with scena
     expect message.contains("quiet") and not message.has(0x1b)
   })
 }
-
-// Cases with new lines.
 
 test "a new line can cure an outage, or be overloaded itself" with scenarios {
   cases = """

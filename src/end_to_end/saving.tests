@@ -1,0 +1,59 @@
+// What --save writes, and when it leaves its file alone.
+import server/scenarios { CommandResult, check_all_or_nothing, read_file, run_command }
+import ../legacy { Legacy }
+import ./networks { chain, coast, coast_base, coast_flows }
+import ./setup { refusal, with_files }
+
+test "--save writes the new order if it's adopted, and otherwise the old one" with scenarios {
+  with_files(chain, () => {
+    expect run_command("net --save order") == run_command("net")
+    expect read_file("order") == "west\na\nb\nc\neast\n"
+
+    expect run_command("net --save order --tolerance 0").exit_code == 1
+    expect read_file("order") == "west\neast\nb\na\nc\n"
+  })
+}
+
+test "a run that reaches no verdict leaves the saved order alone" with scenarios {
+  singular = "junction a 0\njunction b 1\nline a b 1\nline a b -1"
+  (text, exit_code) = each(("", 2), ("line", 2), (singular, 3))
+  with_files(text, order: "b\n", () => {
+    expect run_command("net --save order").exit_code == exit_code and read_file("order") == "b\n"
+  })
+}
+
+test "--save won't overwrite the network, and reports a file that it can't write" with scenarios {
+  with_files(chain, () => {
+    expect run_command("net --save ./net") == refusal(2, "--save would overwrite the network")
+    expect read_file("net") == chain
+    expect run_command("net --save absent/order")
+      == refusal(3, "the order wasn't saved: absent/order: no such file or folder")
+  })
+}
+
+test "whatever fails, the saved order is the last one or the new one" with scenarios {
+  with_files(chain, order: "b\n", () => { check_all_or_nothing("net --save order") })
+}
+
+test "--order solves in the order that --save wrote, and in no other" with scenarios {
+  compared = """
+    6 junctions, 7 lines, 1 island
+
+                           Old order  New order
+    Extra terms predicted          0          0
+    Extra terms counted            0          0
+    Operations                    21         21
+
+    Largest difference in a flow: 3.55e-14 MW, from Shore to Quay
+    Tolerance: 0.001 MW
+    The new order is adopted.
+
+    """
+
+  with_files(coast, () => {
+    expect run_command("--save order net") == CommandResult { stdout: compared }
+    expect run_command("--order order --flows net")
+      == CommandResult { stdout: "{coast_base}\n{coast_flows}\n" }
+    expect Legacy.order_by_connections.calls.size == 1 and Legacy.solve.calls.size == 3
+  })
+}
