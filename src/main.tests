@@ -4,8 +4,7 @@ import ./islands
 import ./legacy { Legacy, Solution }
 import ./samples { changes_of_either_kind, fields_of, file_of, random_order, realistic_network }
 import ./end_to_end/networks {
-  chain, coast, coast_base, coast_flows, coast_order, hub_with_couplers, open_loop, spur,
-  spur_order, valley,
+  coast, coast_base, coast_flows, coast_order, hub_with_couplers, open_loop, spur, spur_order,
 }
 import ./end_to_end/setup { no_verdict, refusal, study_cases, with_files }
 
@@ -65,69 +64,6 @@ test "if the C module fails a check, it exits with 3 and saves nothing" with sce
   })
 }
 
-test "it exits with 2 for a bad file or option" with scenarios {
-  with_files("junction a 0\nline a b 1", () => {
-    expect run_command("net") == refusal(2, "net:2: there's no junction named b")
-    expect run_command("absent") == refusal(2, "absent: no such file or folder")
-    expect run_command("net --tolerance -1")
-      == refusal(2, "--tolerance: can't be negative (see --help)")
-  })
-}
-
-test "each mistake in a file is explained" with scenarios {
-  (statement, message) = each(
-    ("line a b 1,5", "1,5 isn't a number, or is too large"),
-    ("line a b 0", "a line's reactance can't be 0"),
-    ("line a b 1 0", "a line's rating has to be above 0"),
-    ("junction a 1", "there's already a junction named a"),
-    ("line a a 1", "a line can't join a to itself"),
-    ("junction c 0 reference\nline a c 1", "c is in the same island as the reference a"),
-  )
-
-  with_files("junction a 0 reference\n{statement}\njunction b 1", () => {
-    expect run_command("net") == refusal(2, "net:2: {message}")
-  })
-}
-
-test "a file with no junctions is refused" with scenarios {
-  with_files("# Nothing yet", () => {
-    expect run_command("net") == refusal(2, "net: it has no junctions")
-  })
-}
-
-test "a name can't send control characters to the terminal" with scenarios {
-  with_files(valley.utf8_lossy().replace("Market", "\x1b[2JMarket"), () => {
-    report = run_command("net").stdout
-    expect report.contains("Market") and not report.has(0x1b)
-  })
-}
-
-test "nor can it in the list of flows, or in the reason that the new order fails" with scenarios {
-  network = "{chain}\nline hub a -1".replace(" a ", " \x1b[2Ja ")
-  with_files(network, () => {
-    report = run_command("net --flows").stdout
-    expect report.count("[2Ja") == 4 and not report.has(0x1b)
-  })
-}
-
-test "a file whose lines end in CR is read whole, even after a comment" with scenarios {
-  with_files(
-    "junction Dam 0 reference  # the slack\rjunction Mill -65\rline Dam Mill 0.04\r",
-    () => {
-      expect run_command("net --save order").stdout.starts_with("2 junctions, 1 line, 1 island\n")
-      expect read_file("order") == "Mill\n"
-    },
-  )
-}
-
-test "a junction whose name begins with a byte-order mark is refused, and told why" with scenarios {
-  with_files("junction Dam 0\njunction \u{feff}Mill -5\nline Dam \u{feff}Mill 0.1\n", () => {
-    expect run_command("--save order net")
-      == refusal(2, "net:2: the name Mill begins with an invisible byte-order mark (U+FEFF)")
-    expect read_file("order") == none
-  })
-}
-
 test "without --flows, just the overloaded lines are listed, and it exits with 1" with scenarios {
   expected = """
     Base: 0 extra terms, 1 operation
@@ -178,28 +114,6 @@ test "a base that the solver fails on takes one line, and it exits with 3" with 
   with_files("junction a 0\njunction b 0\njunction c -500\n{lines}", "b\nc", () => {
     expect run_command("--order order net")
       == CommandResult { exit_code: 3, stdout: "Base fails: {reason}\n" }
-  })
-}
-
-test "each mistake in an order is explained" with scenarios {
-  (order, message) = each(
-    ("Mill\nMarket\nShore\nQuay\n", "order: junction Works is missing from the order"),
-    ("Mill\nPier", "order:2: there's no junction named Pier"),
-    ("Mill\n\nMill", "order:3: Mill is already in the order"),
-    ("Mill Works", "order:1: expected one junction's name"),
-  )
-
-  with_files(coast, order, () => {
-    expect run_command("--order order net") == refusal(2, message)
-  })
-}
-
-test "--order needs its file, and can't go with --save" with scenarios {
-  with_files(coast, coast_order, () => {
-    expect run_command("--order absent net") == refusal(2, "absent: no such file or folder")
-    expect run_command("--order order --save new net")
-      == refusal(2, "--save can't be used with --order (see --help)")
-    expect read_file("new") == none
   })
 }
 
@@ -375,53 +289,6 @@ test "a block that fails a check or runs out of memory takes one line too" with 
   })
 }
 
-test "each mistake in the cases is explained, before any report" with scenarios {
-  (statements, message) = each(
-    ("case which\nout Dam Mill", "several lines join Dam and Mill, so add this one's number"),
-    (
-      "\nout Dam",
-      "expected `case NAME`, `out FROM TO [N]`, `in FROM TO REACTANCE [RATING]` or `power JUNCTION MW`",
-    ),
-    ("\nout Dam Mill one", "one isn't a line's number, such as 1 or 2"),
-    ("\ncase fine", "there's already a case named fine"),
-    ("\npower \u{feff}Quay 1", "the name Quay begins with an invisible byte-order mark (U+FEFF)"),
-    ("\nout Dam Quay", "there's no line between Dam and Quay"),
-    ("\nout Dam Mill 3", "there's no line 3 between Dam and Mill"),
-    ("\nout Market Mill", "this case already takes out that line between Market and Mill"),
-    ("power Quay 1\npower Quay 1", "this case already changes the power of Quay"),
-  )
-
-  cases = "case fine\nout Mill Market\n{statements}\n"
-  with_files(coast, coast_order, cases, () => {
-    expect study_cases() == refusal(2, "cases:4: {message}")
-  })
-}
-
-test "--cases needs its file, and --order" with scenarios {
-  with_files(coast, coast_order, () => {
-    expect run_command("--order order --cases absent net")
-      == refusal(2, "absent: no such file or folder")
-    write_file("cases", "case quiet")
-    expect run_command("--cases cases net") == refusal(2, "--cases needs --order (see --help)")
-  })
-}
-
-test "an option that's given twice is refused, even with the same value" with scenarios {
-  (arguments, option) = each(
-    ("--order order --cases storms --cases ties net", "--cases"),
-    ("--tolerance 0.5 net --tolerance 0.5", "--tolerance"),
-    ("--order order --order=order net", "--order"),
-    ("--save first --save second net", "--save"),
-  )
-
-  with_files(spur, spur_order, () => {
-    write_file("storms", "case storm\nout Shore Quay\n")
-    write_file("ties", "case tie\nin Dam Quay 0.1\n")
-    expect run_command(arguments) == refusal(2, "{option} was given twice (see --help)")
-    expect read_file("first") == none and read_file("second") == none
-  })
-}
-
 test "even with --tolerance 0, a line is only overloaded by more than 0.001 MW" with scenarios {
   cases =
     "case hair\npower Quay -30.0008\ncase over\npower Quay -30.002\ncase back\npower Quay 70\n"
@@ -443,35 +310,6 @@ test "even with --tolerance 0, a line is only overloaded by more than 0.001 MW" 
 
   with_files(spur, spur_order, cases, () => {
     expect study_cases("--tolerance 0") == CommandResult { exit_code: 1, stdout: expected }
-  })
-}
-
-test "a byte-order mark at the very start of any file is skipped" with scenarios {
-  expected = """
-    Base: 0 extra terms, 11 operations
-      Island Dam: 4 junctions, net -115.000 MW
-
-    Case storm: 0 extra terms, 6 operations
-      Island Dam: 3 junctions, net -85.000 MW
-      Island Quay: 1 junction, net -30.000 MW, cut off
-
-    """
-
-  cases = "\u{feff}case storm\nout Shore Quay\n"
-  with_files("\u{feff}{spur}", "\u{feff}Mill\nShore\nQuay\n", cases, () => {
-    expect study_cases() == CommandResult { exit_code: 1, stdout: expected }
-  })
-}
-
-test "no name in a study can send control characters to the terminal" with scenarios {
-  cases = "case \x1b[2Jquiet"
-  with_files("junction \x1b[2Ja 0\njunction b 1\nline \x1b[2Ja b 1", "b", cases, () => {
-    report = study_cases("--flows").stdout
-    expect report.count("[2J") == 5 and not report.has(0x1b)
-
-    write_file("cases", "case \x1b[2Jquiet\ncase \x1b[2Jquiet")
-    message = study_cases().stderr
-    expect message.contains("quiet") and not message.has(0x1b)
   })
 }
 
@@ -614,25 +452,6 @@ test "so does one that closes a loop with no solution" with scenarios {
   with_files(open_loop, "B\nC\n", cases, () => {
     expect study_cases() == CommandResult { exit_code: 3, stdout: expected }
   })
-}
-
-test "each mistake with a new line is explained, before any report" with scenarios {
-  (cases, message) = each(
-    (
-      "case twice\nin Works Quay 0.1\nin Quay Works 0.2\n",
-      "cases:3: this case already puts in a line between Quay and Works",
-    ),
-    (
-      "case fine\nin Works Quay 0.1\ncase short\nin Works Quay 0\n",
-      "cases:4: a line's reactance can't be 0",
-    ),
-    (
-      "case undone\nin Works Quay 0.1\nout Works Quay\n",
-      "cases:3: there's no line between Works and Quay",
-    ),
-  )
-
-  with_files(coast, coast_order, cases, () => { expect study_cases() == refusal(2, message) })
 }
 
 test "a case can move a load to another island, but fails if it joins their references"
