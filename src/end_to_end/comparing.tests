@@ -106,7 +106,70 @@ test "--flows lists each line before a comparison's summary" with scenarios {
 }
 
 test "--flows lists just the old order's flows if the new one fails" with scenarios {
-  with_files("{chain}\nline hub a -1", () => {
-    expect run_command("net --flows").stdout.starts_with("From  To     Old order\nhub   b ")
+  network = """
+    junction Dam 0
+    junction Mill -2
+    junction Cap -4
+    junction Works -8
+    junction West -1
+    junction East -16
+    line Dam Mill 0.5
+    line West Cap 1
+    line Cap Mill 1
+    line Mill Works 1
+    line Works East 1
+    line Dam Cap -1
+    """
+
+  expected = """
+    From   To      Old order
+    Dam    Mill   -10.000000
+    West   Cap     -1.000000
+    Cap    Mill    36.000000
+    Mill   Works   24.000000
+    Works  East    16.000000
+    Dam    Cap     41.000000
+
+    6 junctions, 6 lines, 1 island
+
+                           Old order
+    Extra terms predicted          1
+    Extra terms counted            1
+    Operations                    26
+
+    The old order is kept, because the new one fails: it meets a zero pivot at junction Cap.
+
+    """
+
+  with_files(network, () => {
+    expect run_command("--flows net") == CommandResult { exit_code: 1, stdout: expected }
+  })
+}
+
+test "a comparison lists the flows of every island, and --flows may be given twice" with scenarios {
+  network = "# Two islands\rline Mill Dam 0.5 # before its junctions\r"
+    + "junction Mill -60\rjunction Dam 0 reference\rline Dam Mill 0.5 10\r"
+    + "junction Wind 7\rjunction Farm -12\rline Wind Farm -0.25\r"
+  expected = """
+    From  To     Old order   New order  Difference
+    Mill  Dam   -30.000000  -30.000000           0
+    Dam   Mill   30.000000   30.000000           0
+    Wind  Farm   12.000000   12.000000           0
+
+    4 junctions, 3 lines, 2 islands
+
+                           Old order  New order
+    Extra terms predicted          0          0
+    Extra terms counted            0          0
+    Operations                     2          2
+
+    Largest difference in a flow: none
+    Tolerance: 0 MW
+    The new order is adopted.
+
+    """
+
+  with_files(network, () => {
+    expect run_command("--flows --tolerance 0 --flows net") == CommandResult { stdout: expected }
   })
 }

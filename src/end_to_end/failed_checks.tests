@@ -38,6 +38,34 @@ test "flows too large to hold get no verdict, unless the tolerance allows it" wi
   })
 }
 
+test "a study's block fails if its errors add up on one line, and names that line" with scenarios {
+  expected =
+    "Base fails: its flows don't balance closely enough to trust the line from Dam to Hub\n"
+  order = List.filled_by(100, i => "b{i + 1}\na{i + 1}\n").join("") + "Hub\n"
+  with_files(hub_with_couplers(100, 10, "1e-10", "999.998"), order, () => {
+    expect run_command("--order order net") == CommandResult { exit_code: 3, stdout: expected }
+  })
+}
+
+test "a case whose flows are too large to hold fails, and the next still runs" with scenarios {
+  expected = """
+    Base: 0 extra terms, 1 operation
+      Island Dam: 2 junctions, net -60.000 MW
+
+    Case typo fails: its numbers grow too large to hold
+
+    Case peak: 0 extra terms, 1 operation
+      Island Dam: 2 junctions, net -120.000 MW
+      Line Dam Mill: 120.000 MW, over its rating of 100.000
+
+    """
+
+  cases = "case typo\npower Mill -1e14\n\ncase peak\npower Mill -120\n"
+  with_files("junction Dam 0\njunction Mill -60\nline Dam Mill 0.5 100\n", "Mill\n", cases, () => {
+    expect study_cases() == CommandResult { exit_code: 3, stdout: expected }
+  })
+}
+
 test "a network with no solution gets no verdict, and no order is saved" with scenarios {
   reason = "its flows don't balance at junction B"
   with_files("{open_loop}\nline C A 0.003", () => {

@@ -175,3 +175,36 @@ test "a case can move a load to another island, but fails if it joins their refe
     expect study_cases() == CommandResult { exit_code: 3, stdout: expected }
   })
 }
+
+test "a new line that moves loads to another island can be overloaded there" with scenarios {
+  network = """
+    junction Dam 0
+    junction Mill -60
+    junction Quay -15
+    junction Wind 5
+    junction Farm -10
+    line Dam Mill 0.1
+    line Mill Quay 0.1
+    line Wind Farm 0.1 50
+    """
+
+  expected = """
+    Base: 0 extra terms, 7 operations
+      Island Dam: 3 junctions, net -75.000 MW
+      Island Wind: 2 junctions, net -5.000 MW
+
+    Case joined fails: it joins the references Dam and Wind
+
+    Case moved: 1 extra term, 16 operations
+      Island Dam: 1 junction, net 0.000 MW
+      Island Wind: 4 junctions, net -80.000 MW
+      Line Wind Farm: 85.000 MW, over its rating of 50.000
+      Line Farm Quay new: 75.000 MW, over its rating of 70.000
+
+    """
+
+  cases = "case joined\nin Farm Quay 0.1\n\ncase moved\nin Farm Quay 0.1 70\nout Dam Mill\n"
+  with_files(network, "Quay\nMill\nFarm\n", cases, () => {
+    expect study_cases() == CommandResult { exit_code: 3, stdout: expected }
+  })
+}

@@ -57,3 +57,56 @@ test "--order solves in the order that --save wrote, and in no other" with scena
     expect Legacy.order_by_connections.calls.size == 1 and Legacy.solve.calls.size == 3
   })
 }
+
+test "an old order that's kept for its fewer terms is saved, and a study uses it" with scenarios {
+  network = """
+    junction Dam 0
+    junction A 0
+    junction B 0
+    junction C 0
+    junction D 0
+    junction E 0
+    junction F 0
+    junction G 0
+    junction Mill -40
+    line Dam A 0.5
+    line A D 0.5
+    line A E 0.5
+    line A F 0.5
+    line A G 0.5
+    line B C 0.5
+    line B D 0.5
+    line B E 0.5
+    line B G 0.5
+    line D F 0.5
+    line E F 0.5
+    line F G 0.5
+    line Dam Mill 0.25
+    """
+
+  compared = """
+    9 junctions, 13 lines, 1 island
+
+                           Old order  New order
+    Extra terms predicted          2          3
+    Extra terms counted            2          3
+    Operations                    70         77
+
+    Largest difference in a flow: none
+    Tolerance: 0.001 MW
+    The old order is kept, because the new one adds more terms.
+
+    """
+
+  studied = """
+    Base: 2 extra terms, 70 operations
+      Island Dam: 9 junctions, net -40.000 MW
+
+    """
+
+  with_files(network, () => {
+    expect run_command("--save order net") == CommandResult { exit_code: 1, stdout: compared }
+    expect read_file("order") == "Mill\nC\nD\nE\nG\nA\nB\nF\n"
+    expect run_command("--order order net") == CommandResult { stdout: studied }
+  })
+}
