@@ -192,7 +192,7 @@ study, the last three are checked for each block, and one that fails shows no fl
   different methods, and share no code.
 - For each order, the flows balance at every junction but the references, to within 0.001 MW, or the
   tolerance if that's larger, and none is too large to hold that closely.
-- For each order, a bound on each line's error is within that limit too. src/accuracy.stet explains
+- For each order, a bound on each line's error is within that limit too. src/flow_checks.stet explains
   the bound. It needs positive reactances, and takes it on trust that the solver's flows come from
   angles, so that they add up around each loop.
 

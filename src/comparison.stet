@@ -1,18 +1,10 @@
 // Solves a network in both orders, and decides which one to use.
 import ./elimination { extra_term_count, is_minimum_degree }
+import ./flow_checks { Tolerance, error_limit_for }
 import ./legacy { Solution, Unsolved }
 import ./network { Network }
 import ./order { is_order }
 import ./trial { Trial, has_solver_failed, is_old_order }
-
-// How far a line's two flows may be apart, in MW.
-pub type Tolerance = F64 where it >= 0.0, "can't be negative"
-
-// How far out a flow or a junction's balance may be, in MW. Rounding always leaves a little, so
-// asking that the two orders agree more closely than a kilowatt doesn't tighten this.
-pub fn max_error(tolerance: Tolerance) -> F64 {
-  if tolerance > 0.001 { tolerance } else { 0.001 }
-}
 
 pub type Verdict = adopted | adds_more_terms | flows_differ
 
@@ -87,8 +79,8 @@ pub fn Comparison.new(network: Network, tolerance: Tolerance) -> Comparison {
     new_trial.is_checked(network, limit)
   }
 
-  old_trial = Trial.of_old_order(network, max_error(tolerance))
-  new_trial = Trial.of_new_order(network, max_error(tolerance)) catch Unsolved(reason) {
+  old_trial = Trial.of_old_order(network, error_limit_for(tolerance))
+  new_trial = Trial.of_new_order(network, error_limit_for(tolerance)) catch Unsolved(reason) {
     return Comparison { tolerance, old_trial, challenge: :unsolved(reason) }
   }
 

@@ -8,7 +8,8 @@ import io
 import system
 import ./cases_file { Case }
 import ./changes { Changes }
-import ./comparison { Comparison, Tolerance }
+import ./comparison { Comparison }
+import ./flow_checks { Tolerance }
 import ./legacy { Legacy }
 import ./network { Network }
 import ./network_file

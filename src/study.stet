@@ -1,6 +1,6 @@
 // Solves one case of a network in a saved order, and finds what the analysts have to look at.
 import ./changes { Changes }
-import ./comparison { Tolerance, max_error }
+import ./flow_checks { Tolerance, error_limit_for }
 import ./islands { TwoReferences }
 import ./legacy { Line, OutOfMemory, Unsolved }
 import ./network { Network }
@@ -40,7 +40,7 @@ pub type Failure =
 pub type Outcome = solved(Block) | failed(Failure)
 
 fn is_overloaded(line: Line, flow: F64, tolerance: Tolerance) -> Bool {
-  line.rating is some(rating) and flow.abs() > rating + max_error(tolerance)
+  line.rating is some(rating) and flow.abs() > rating + error_limit_for(tolerance)
 }
 
 // Whether there's one for each reference, in file order, and just the new ones are cut off.
@@ -132,7 +132,7 @@ pub fn solve(base: Network, saved: [Size], changes: Changes, tolerance: Toleranc
     operations.never_rise(network, base, saved)
   }
 
-  trial = Trial.run(network, order, max_error(tolerance)) catch e {
+  trial = Trial.run(network, order, error_limit_for(tolerance)) catch e {
     return :failed(match e {
       Unsolved(reason) => :unsolved(reason)
       Mismatch(mismatch) => :mismatch(mismatch)

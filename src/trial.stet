@@ -1,8 +1,7 @@
 // One run of the kept solver in one order. Nothing is proved about the C module, so what it
 // returns is checked here, and a Trial can't be made without those checks.
-import ./accuracy { doubtful_line }
-import ./balance { can_hold, first_unbalanced, is_balanced }
 import ./elimination { extra_term_count, is_minimum_degree }
+import ./flow_checks { can_hold, doubtful_line, first_unbalanced, is_balanced }
 import ./legacy { Legacy, Solution, Unsolved }
 import ./minimum_degree
 import ./network { Network }
@@ -41,15 +40,15 @@ pub spec fn Trial.is_from_solver(self, network: Network) -> Bool {
   }
 }
 
-// Whether the flows balance, can be held and passed the check on their accuracy, all to `limit` MW.
-pub spec fn Trial.is_checked(self, network: Network, limit: F64) -> Bool {
-  is_balanced(network, @solution.flows, limit)
-    and can_hold(@solution.flows, limit)
+// Whether the flows balance, can be held and passed the check on their accuracy.
+pub spec fn Trial.is_checked(self, network: Network, error_limit: F64) -> Bool {
+  is_balanced(network, @solution.flows, error_limit)
+    and can_hold(@solution.flows, error_limit)
     and any doubtful_line(checked, order, flows, checked_to) returned none {
       identical(checked, network)
         and order == @order
         and identical(flows, @solution.flows)
-        and identical(checked_to, limit)
+        and identical(checked_to, error_limit)
     }
 }
 
@@ -61,23 +60,24 @@ pub spec fn is_old_order(network: Network, order: [Size]) -> Bool {
 }
 
 // Whether a call of the solver failed, or its flows for this network failed one of those checks.
-pub spec fn has_solver_failed(network: Network, limit: F64) -> Bool {
+pub spec fn has_solver_failed(network: Network, error_limit: F64) -> Bool {
   Legacy.solve failed _
     or (any Legacy.solve(_, _, powers, _) returned solution {
       are_powers_of(network, powers)
-        and not (is_balanced(network, solution.flows, limit) and can_hold(solution.flows, limit))
+        and not (is_balanced(network, solution.flows, error_limit)
+          and can_hold(solution.flows, error_limit))
     })
     or any doubtful_line(checked, _, _, checked_to) returned some(_) {
-      identical(checked, network) and identical(checked_to, limit)
+      identical(checked, network) and identical(checked_to, error_limit)
     }
 }
 
-pub fn Trial.run(network: Network, take order: List<Size>, limit: F64) -> Trial {
+pub fn Trial.run(network: Network, take order: List<Size>, error_limit: F64) -> Trial {
   proved require is_order(order, network.is_reference)
   claim if succeeds { result.order == old order and result.is_of(network) }
   claim if succeeds { result.is_from_solver(network) }
-  claim if succeeds { result.is_checked(network, limit) }
-  claim if fails Unsolved(_) { has_solver_failed(network, limit) }
+  claim if succeeds { result.is_checked(network, error_limit) }
+  claim if fails Unsolved(_) { has_solver_failed(network, error_limit) }
 
   predicted_terms = prediction.extra_terms(network, order)
   solution = Legacy.solve(
@@ -93,13 +93,13 @@ pub fn Trial.run(network: Network, take order: List<Size>, limit: F64) -> Trial 
     fail Mismatch.terms(predicted_terms, solution.extra_terms)
   }
 
-  if first_unbalanced(network, solution.flows, limit) is some(junction) {
+  if first_unbalanced(network, solution.flows, error_limit) is some(junction) {
     fail Unsolved.unbalanced(junction)
   }
 
-  if not can_hold(solution.flows, limit) { fail Unsolved.overflow }
+  if not can_hold(solution.flows, error_limit) { fail Unsolved.overflow }
 
-  doubtful = doubtful_line(network, order, solution.flows, limit) catch legacy.BadOrder(_) {
+  doubtful = doubtful_line(network, order, solution.flows, error_limit) catch legacy.BadOrder(_) {
     fail Mismatch.bad_order
   }
 
@@ -110,18 +110,18 @@ pub fn Trial.run(network: Network, take order: List<Size>, limit: F64) -> Trial 
   Trial { order, predicted_terms, solution }
 }
 
-pub fn Trial.of_old_order(network: Network, limit: F64) -> Trial {
+pub fn Trial.of_old_order(network: Network, error_limit: F64) -> Trial {
   claim if succeeds { result.is_of(network) and result.is_from_solver(network) }
   claim if succeeds { is_old_order(network, result.order) }
 
   order = Legacy.order_by_connections(network.is_reference, network.lines)
   if not is_valid(order, network.is_reference) { fail Mismatch.bad_order }
-  Trial.run(network, order, limit)
+  Trial.run(network, order, error_limit)
 }
 
-pub fn Trial.of_new_order(network: Network, limit: F64) -> Trial {
+pub fn Trial.of_new_order(network: Network, error_limit: F64) -> Trial {
   claim if succeeds { result.is_of(network) and result.is_from_solver(network) }
   claim if succeeds { is_minimum_degree(network, result.order) }
 
-  Trial.run(network, minimum_degree.order(network), limit)
+  Trial.run(network, minimum_degree.order(network), error_limit)
 }
