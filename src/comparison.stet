@@ -1,14 +1,14 @@
 // Solves a network in both orders, and decides which one to use.
 import ./elimination { extra_term_count, is_minimum_degree }
-import ./flow_checks { Tolerance, error_limit_for }
-import ./legacy { Solution, Unsolved }
+import ./flow_checks { Tolerance, Untrusted, error_limit_for, has_check_failed }
+import ./legacy { Legacy, Solution, Unsolved }
 import ./network { Network }
 import ./order { is_order }
-import ./trial { Trial, has_solver_failed, is_old_order }
+import ./trial { Trial, is_old_order }
 
 pub type Verdict = adopted | adds_more_terms | flows_differ
 
-pub type Challenge = solved(Trial, Verdict) | unsolved(Unsolved)
+pub type Challenge = solved(Trial, Verdict) | unsolved(Unsolved) | untrusted(Untrusted)
 
 pub type Comparison {
   pub readonly tolerance: Tolerance,
@@ -42,8 +42,7 @@ fn judge(by_old: Solution, by_new: Solution, tolerance: Tolerance) -> Verdict {
   if by_new.extra_terms > by_old.extra_terms { :adds_more_terms } else { :adopted }
 }
 
-// Fails with Unsolved if the old order can't solve the network, which leaves nothing to compare
-// with.
+// Fails with Unsolved or Untrusted if the old order does, which leaves nothing to compare with.
 pub fn Comparison.new(network: Network, tolerance: Tolerance) -> Comparison {
   claim if succeeds {
     identical(result.tolerance, tolerance) and result.old_trial.is_of(network)
@@ -59,11 +58,14 @@ pub fn Comparison.new(network: Network, tolerance: Tolerance) -> Comparison {
       and new_trial.is_from_solver(network)
   }
 
-  // The new order is only written off if the solver failed, and that never costs the verdict.
+  // The new order is only written off if the solver or a check failed, and that never costs the
+  // verdict.
   spec limit = if tolerance > 0.001 { tolerance } else { 0.001 }
-  claim if succeeds and result.challenge is :unsolved(_) { has_solver_failed(network, limit) }
-  claim if fails Unsolved(_) {
-    Trial.of_old_order failed _ and has_solver_failed(network, limit)
+  claim if succeeds and result.challenge is :unsolved(_) { Legacy.solve failed _ }
+  claim if succeeds and result.challenge is :untrusted(_) { has_check_failed(network, limit) }
+  claim if fails Unsolved(_) { Trial.of_old_order failed _ and Legacy.solve failed _ }
+  claim if fails Untrusted(_) {
+    Trial.of_old_order failed _ and has_check_failed(network, limit)
   }
 
   // The order to use is complete, and never adds more terms than the one that the analysts had.
@@ -79,9 +81,17 @@ pub fn Comparison.new(network: Network, tolerance: Tolerance) -> Comparison {
     new_trial.is_checked(network, limit)
   }
 
-  old_trial = Trial.of_old_order(network, error_limit_for(tolerance))
-  new_trial = Trial.of_new_order(network, error_limit_for(tolerance)) catch Unsolved(reason) {
-    return Comparison { tolerance, old_trial, challenge: :unsolved(reason) }
+  error_limit = error_limit_for(tolerance)
+  old_trial = Trial.of_old_order(network, error_limit)
+  new_trial = Trial.of_new_order(network, error_limit) catch e {
+    challenge: Challenge = match e {
+      Unsolved(reason) => :unsolved(reason)
+      Untrusted(reason) => :untrusted(reason)
+      trial.Mismatch(mismatch) => fail mismatch
+      legacy.OutOfMemory(failure) => fail failure
+    }
+
+    return Comparison { tolerance, old_trial, challenge }
   }
 
   verdict = judge(old_trial.solution, new_trial.solution, tolerance)

@@ -48,7 +48,7 @@ test "the old order is kept when only the new one's flows don't balance" {
   Legacy.solve.answer_next(solution(0, [4.0, 1.5]))
   Legacy.solve.answer_next(solution(0, [4.0, 1.6]))
   comparison = Comparison(network_of(3, [(0, 1), (1, 2)]), 1e-6)
-  expect comparison.challenge is :unsolved(:unbalanced(1)) and not comparison.is_adopted()
+  expect comparison.challenge is :untrusted(:unbalanced(1)) and not comparison.is_adopted()
 }
 
 // The capacitor cancels junction 2's own term, unless junction 1 goes first, as in the old order.

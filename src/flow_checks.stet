@@ -10,7 +10,7 @@
 //    small surpluses that rounding leaves at many junctions can add up on one line.
 import ./islands
 import ./legacy { Legacy }
-import ./network { Network }
+import ./network { Network, are_powers_of }
 import ./sum { Sum }
 
 // The user's --tolerance, in MW. It's how far a line's flows in two orders may be apart, and it can
@@ -21,6 +21,49 @@ pub type Tolerance = F64 where it >= 0.0, "can't be negative"
 // asking that the two orders agree more closely than a kilowatt doesn't tighten this.
 pub fn error_limit_for(tolerance: Tolerance) -> F64 {
   if tolerance > 0.001 { tolerance } else { 0.001 }
+}
+
+// The check that some flows failed.
+pub type Untrusted = unbalanced(junction: Size) | too_large | inaccurate(from: Size, to: Size)
+
+// Whether these flows passed all three checks.
+pub spec fn are_trusted(network: Network, order: [Size], flows: [F64], error_limit: F64) -> Bool {
+  is_balanced(network, flows, error_limit)
+    and can_hold(flows, error_limit)
+    and any doubtful_line(checked, checked_order, checked_flows, checked_to) returned none {
+      identical(checked, network)
+        and checked_order == order
+        and identical(checked_flows, flows)
+        and identical(checked_to, error_limit)
+    }
+}
+
+// Whether the solver gave flows for this network that failed one of the checks.
+pub spec fn has_check_failed(network: Network, error_limit: F64) -> Bool {
+  (any Legacy.solve(_, _, powers, _) returned solution {
+    flows = solution.flows
+    are_powers_of(network, powers)
+      and not (is_balanced(network, flows, error_limit) and can_hold(flows, error_limit))
+  })
+    or any doubtful_line(checked, _, _, checked_to) returned some(_) {
+      identical(checked, network) and identical(checked_to, error_limit)
+    }
+}
+
+// `flows` are the solver's in `order`. The last check may solve again, so it can fail as the solver
+// does.
+pub fn check(network: Network, order: [Size], flows: [F64], error_limit: F64) {
+  require flows.size == network.lines.size
+  claim if succeeds { are_trusted(network, order, flows, error_limit) }
+
+  if first_unbalanced(network, flows, error_limit) is some(junction) {
+    fail Untrusted.unbalanced(junction)
+  }
+
+  if not can_hold(flows, error_limit) { fail Untrusted.too_large }
+  if doubtful_line(network, order, flows, error_limit) is some(at) {
+    fail Untrusted.inaccurate(network.lines[at].from, network.lines[at].to)
+  }
 }
 
 // A junction's power, less what the first `count` lines carry away from it.
@@ -40,7 +83,7 @@ spec fn surplus_at(network: Network, flows: [F64], junction: Int, power: F64, co
 }
 
 // Whether every junction but the references balances to within `error_limit` MW.
-pub spec fn is_balanced(network: Network, flows: [F64], error_limit: F64) -> Bool {
+spec fn is_balanced(network: Network, flows: [F64], error_limit: F64) -> Bool {
   flows.size == network.lines.size and every junction, is_reference in network.is_reference {
     power = network.junctions[junction].power
     is_reference
@@ -82,7 +125,7 @@ pub fn first_unbalanced(network: Network, flows: [F64], error_limit: F64) -> Siz
 }
 
 // Whether floats as large as these are no more than `error_limit` MW apart.
-pub fn can_hold(flows: [F64], error_limit: F64) -> Bool {
+fn can_hold(flows: [F64], error_limit: F64) -> Bool {
   flows.all(flow => flow.abs() * F64.epsilon() <= error_limit)
 }
 
@@ -129,7 +172,7 @@ fn doubts_of(network: Network, parts: [Size], flows: [F64], surpluses: [F64]) ->
 // only the much smaller surpluses that this leaves are in doubt.
 //
 // With a negative reactance the bound is only an estimate, since a loop can magnify a surplus.
-pub fn doubtful_line(network: Network, order: [Size], flows: [F64], error_limit: F64) -> Size? {
+fn doubtful_line(network: Network, order: [Size], flows: [F64], error_limit: F64) -> Size? {
   require flows.size == network.lines.size
 
   (parts, allowed) = (parts_of(network), error_limit - display_error)

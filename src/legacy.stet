@@ -16,12 +16,7 @@ pub data Solution {
 } where flows.all(flow => flow.is_finite())
 
 // The solver never departs from its order, so one order can fail where another works.
-// It doesn't notice when its flows are unbalanced or inaccurate, so trial.stet checks for that.
-pub type Unsolved =
-  | zero_pivot(junction: Size)
-  | overflow
-  | unbalanced(junction: Size)
-  | inaccurate(from: Size, to: Size)
+pub type Unsolved = zero_pivot(junction: Size) | overflow
 
 pub data BadOrder {}
 pub data OutOfMemory {}
@@ -32,6 +27,7 @@ pub port Legacy {
     require lines.all(line => line.from < is_reference.size and line.to < is_reference.size)
 
   // Solves the load flow in this order, which has each junction once, apart from the references.
+  // It doesn't notice when rounding spoils its flows, so flow_checks.stet checks them.
   solve(is_reference: [Bool], lines: [Line], powers: [F64], order: [Size]) readonly -> Solution
     fails Unsolved | BadOrder | OutOfMemory
     require lines.all(line => line.from < is_reference.size and line.to < is_reference.size)

@@ -9,7 +9,7 @@ import system
 import ./cases_file { Case }
 import ./changes { Changes }
 import ./comparison { Comparison }
-import ./flow_checks { Tolerance }
+import ./flow_checks { Tolerance, Untrusted }
 import ./legacy { Legacy }
 import ./network { Network }
 import ./network_file
@@ -121,9 +121,11 @@ fn read_cases(file: cli.File, base: Network, routes: Routes) -> List<Case> {
 }
 
 fn compare(network: Network, tolerance: Tolerance) -> Comparison {
+  old_order_fails = "the old order fails, so there's nothing to compare with"
   Comparison(network, tolerance) catch e {
     fail Failure.unfinished(match e {
-      legacy.Unsolved(reason) => "the old order fails, so there's nothing to compare with: {report.why_unsolved(network, reason)}"
+      legacy.Unsolved(reason) => "{old_order_fails}: {report.why_unsolved(network, reason)}"
+      Untrusted(reason) => "{old_order_fails}: {report.why_untrusted(network, reason)}"
       legacy.OutOfMemory(_) => report.out_of_memory
       trial.Mismatch(mismatch) => report.why_mismatched(mismatch)
     })

@@ -48,6 +48,11 @@ pub fn Network.island_count(self) -> Size { @is_reference.count(is_reference => 
 
 pub fn Network.powers(self) -> List<F64> { @junctions.map(junction => junction.power) }
 
+pub spec fn are_powers_of(network: Network, powers: [F64]) -> Bool {
+  powers.size == network.junctions.size
+    and every j, power in powers { identical(power, network.junctions[j].power) }
+}
+
 pub fn Network.positions_by_name(self) -> Map<Text, Size> {
   var positions = Map<Text, Size>()
   for position, junction in @junctions { positions[junction.name] = position }

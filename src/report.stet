@@ -2,6 +2,7 @@
 import printf
 import unicode
 import ./comparison { Challenge, Comparison }
+import ./flow_checks { Untrusted }
 import ./legacy { Unsolved }
 import ./network { Network }
 import ./trial { Mismatch, Trial }
@@ -13,11 +14,19 @@ pub fn name_of(network: Network, junction: Size) -> Text {
 
 fn three_digits(value: F64) -> Text { printf.format_double(value, 'g', 3) }
 
+pub const too_large = "its numbers grow too large to hold"
+
 pub fn why_unsolved(network: Network, reason: Unsolved) -> Text {
   match reason {
     :zero_pivot(junction) => "it meets a zero pivot at junction {name_of(network, junction)}"
-    :overflow => "its numbers grow too large to hold"
+    :overflow => too_large
+  }
+}
+
+pub fn why_untrusted(network: Network, reason: Untrusted) -> Text {
+  match reason {
     :unbalanced(junction) => "its flows don't balance at junction {name_of(network, junction)}"
+    :too_large => too_large
     :inaccurate(from, to) => "its flows don't balance closely enough to trust the line from {name_of(network, from)} to {name_of(network, to)}"
   }
 }
@@ -68,13 +77,14 @@ fn largest_difference(network: Network, old_trial: Trial, new_trial: Trial) -> T
 }
 
 fn conclusion(network: Network, challenge: Challenge) -> Text {
+  new_order_fails = "The old order is kept, because the new one fails"
   match challenge {
     :solved(_, :adopted) => "The new order is adopted."
     :solved(_, :adds_more_terms) => "The old order is kept, because the new one adds more terms."
     :solved(_, :flows_differ) =>
       "The old order is kept, because the flows differ by more than the tolerance."
-    :unsolved(reason) =>
-      "The old order is kept, because the new one fails: {why_unsolved(network, reason)}."
+    :unsolved(reason) => "{new_order_fails}: {why_unsolved(network, reason)}."
+    :untrusted(reason) => "{new_order_fails}: {why_untrusted(network, reason)}."
   }
 }
 

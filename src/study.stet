@@ -1,12 +1,12 @@
 // Solves one case of a network in a saved order, and finds what the analysts have to look at.
 import ./changes { Changes }
-import ./flow_checks { Tolerance, error_limit_for }
+import ./flow_checks { Tolerance, Untrusted, error_limit_for, has_check_failed }
 import ./islands { TwoReferences }
-import ./legacy { Line, OutOfMemory, Unsolved }
+import ./legacy { Legacy, Line, OutOfMemory, Unsolved }
 import ./network { Network }
 import ./operations { operation_count }
 import ./order { is_order }
-import ./trial { Mismatch, Trial, has_solver_failed }
+import ./trial { Mismatch, Trial }
 
 // `net_power` is the sum of its junctions' powers, including the reference's own.
 pub data Island { reference: Size, junction_count: Size, net_power: F64, is_cut_off: Bool }
@@ -34,6 +34,8 @@ pub type Block {
 pub type Failure =
   | joined_references(TwoReferences)
   | unsolved(Unsolved)
+  | untrusted(Untrusted)
+  | net_power_overflow
   | mismatch(Mismatch)
   | out_of_memory
 
@@ -119,10 +121,9 @@ pub fn solve(base: Network, saved: [Size], changes: Changes, tolerance: Toleranc
     changes.joins(base, pair) and not changes.lines_in.is_empty()
   }
 
-  // A block is only called unsolvable if the solver failed, or a net power overflowed.
-  claim if result is :failed(:unsolved(reason)) {
-    has_solver_failed(changed, limit) or reason == :overflow
-  }
+  // The solver, or a check on its flows, is only blamed if it failed.
+  claim if result is :failed(:unsolved(_)) { Legacy.solve failed _ }
+  claim if result is :failed(:untrusted(_)) { has_check_failed(changed, limit) }
 
   network = changes.applied_to(base) catch pair { return :failed(:joined_references(pair)) }
   order = saved.filter(junction => not network.is_reference[junction])
@@ -135,6 +136,7 @@ pub fn solve(base: Network, saved: [Size], changes: Changes, tolerance: Toleranc
   trial = Trial.run(network, order, error_limit_for(tolerance)) catch e {
     return :failed(match e {
       Unsolved(reason) => :unsolved(reason)
+      Untrusted(reason) => :untrusted(reason)
       Mismatch(mismatch) => :mismatch(mismatch)
       OutOfMemory(_) => :out_of_memory
     })
@@ -142,9 +144,7 @@ pub fn solve(base: Network, saved: [Size], changes: Changes, tolerance: Toleranc
 
   // The solver never adds in a reference's own power, so it can miss this overflow.
   islands = islands_of(network, base)
-  if islands.any(island => not island.net_power.is_finite()) {
-    return :failed(:unsolved(:overflow))
-  }
+  if islands.any(island => not island.net_power.is_finite()) { return :failed(:net_power_overflow) }
 
   in_service = changes.in_service(base)
   flows = List.filled_by(network.lines.size, at => {

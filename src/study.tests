@@ -53,7 +53,8 @@ test "a line with no rating is never overloaded" {
 
 test "a net power that's too large to hold fails the block, even if its flows can be held" {
   network = network_file.parse("junction a 1e308\njunction b 1e308\nline a b 1")
-  expect solve(network, [1], Changes {}, each(0.001, 1e300)) is :failed(:unsolved(:overflow))
+  expect solve(network, [1], Changes {}, 0.001) is :failed(:untrusted(:too_large))
+  expect solve(network, [1], Changes {}, 1e300) is :failed(:net_power_overflow)
 }
 
 // `answer_next` stands in for a bug in the C module.

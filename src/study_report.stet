@@ -17,6 +17,8 @@ fn why_failed(base: Network, failure: Failure) -> Text {
     :joined_references(pair) =>
       "it joins the references {name_of(base, pair.first)} and {name_of(base, pair.second)}"
     :unsolved(reason) => report.why_unsolved(base, reason)
+    :untrusted(reason) => report.why_untrusted(base, reason)
+    :net_power_overflow => report.too_large
     :mismatch(mismatch) => report.why_mismatched(mismatch)
     :out_of_memory => report.out_of_memory
   }

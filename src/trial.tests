@@ -1,6 +1,7 @@
 import math
 import random
 import ./exact { exact_flows }
+import ./flow_checks { first_unbalanced }
 import ./legacy { Line }
 import ./model { Model }
 import ./network { Junction }
@@ -76,7 +77,7 @@ test "flows that are accepted balance when added exactly, and can be held to the
   var rng = random.new(seed)
   for _ in 0..50 {
     (network, limit) = (cancelling_loop(edit rng), if rng.below(2) == 0 { 0.001 } else { 0.5 })
-    trial = Trial.of_new_order(network, limit) catch Unsolved(_) { continue }
+    trial = Trial.of_new_order(network, limit) catch Unsolved(_) | Untrusted(_) { continue }
     flows = trial.solution.flows
     for flow in flows { expect flow.nextafter(2.0 * flow).is_near(flow, limit) }
     for junction in trial.order {
@@ -96,7 +97,7 @@ test "flows that are accepted are right to the limit, and those well within it a
   error = List.filled_by(flows.size, line => (flows[line] - exact[line]).abs()).max() else 0.0
   for factor in [0.5, 0.99, 1.2, 2.1, 10.0] {
     limit = max(0.001, factor * error)
-    trial = Trial.run(network, order, limit) catch Unsolved(_) {
+    trial = Trial.run(network, order, limit) catch Untrusted(_) {
       expect error > limit / 2.05 or first_unbalanced(network, flows, limit) is not none
       continue
     }

@@ -66,6 +66,14 @@ test "a case whose flows are too large to hold fails, and the next still runs" w
   })
 }
 
+test "a block whose net power is too large to hold fails in the same words as a flow"
+    with scenarios {
+  with_files("junction a 1e308\njunction b 1e308\nline a b 1", "b", () => {
+    expect run_command("--order order net --tolerance 1e300")
+      == CommandResult { exit_code: 3, stdout: "Base fails: its numbers grow too large to hold\n" }
+  })
+}
+
 test "a network with no solution gets no verdict, and no order is saved" with scenarios {
   reason = "its flows don't balance at junction B"
   with_files("{open_loop}\nline C A 0.003", () => {
@@ -105,6 +113,20 @@ test "if the C module fails a check, a comparison exits with 3 and saves nothing
     expect run_command("net --save order")
       == refusal(3, "bug: 0 extra terms were predicted, but the solver counted 1")
     expect read_file("order") == none
+  })
+}
+
+// These answers stand in for rounding that spoils just the new order's flows.
+test "if only the new order's flows fail a check, the report keeps the old one and says why"
+    with scenarios {
+  with_files("junction a 0\njunction b -1\nline a b 1", () => {
+    Legacy.solve.answer_next(Solution { extra_terms: 0, operations: 1, flows: [1.0] })
+    Legacy.solve.answer_next(Solution { extra_terms: 0, operations: 1, flows: [2.0] })
+    result = run_command("net")
+    expect result.exit_code == 1
+    expect result.stdout.ends_with(
+      "\nThe old order is kept, because the new one fails: its flows don't balance at junction b.\n"
+    )
   })
 }
 
