@@ -23,6 +23,12 @@ pub fn error_limit_for(tolerance: Tolerance) -> F64 {
   if tolerance > 0.001 { tolerance } else { 0.001 }
 }
 
+// How many decimals of a MW a study shows. What it shows has to be within the error limit too, so
+// the last check leaves room for rounding to this many.
+pub const shown_decimals = 3
+
+const display_error = 0.5 / F64(10).powi(shown_decimals)
+
 // The check that some flows failed.
 pub type Untrusted = unbalanced(junction: Size) | too_large | inaccurate(from: Size, to: Size)
 
@@ -129,9 +135,6 @@ fn can_hold(flows: [F64], error_limit: F64) -> Bool {
   flows.all(flow => flow.abs() * F64.epsilon() <= error_limit)
 }
 
-// A study shows three decimals, and what it shows has to be within the limit too.
-const display_error = 0.0005
-
 // The most that one rounding changes a number, as a fraction of it.
 const rounding = F64.epsilon() / 2.0
 
@@ -176,21 +179,27 @@ fn doubtful_line(network: Network, order: [Size], flows: [F64], error_limit: F64
   require flows.size == network.lines.size
 
   (parts, allowed) = (parts_of(network), error_limit - display_error)
-  var surpluses = surpluses_of(network, network.powers(), flows)
-  var errors = List.filled(flows.size, 0.0), last_doubt = F64.infinity()
+
+  // At the start of each round, a line's right flow is its flow, plus its known error, plus the
+  // flow that the surpluses would cause. Solving again moves most of the last into the second.
+  var known_errors = List.filled(flows.size, 0.0)  // For each line, what the solves so far found.
+  var surpluses = surpluses_of(network, network.powers(), flows)  // What those leave at a junction.
+  var last_doubt = F64.infinity()  // The largest of the last round's doubts.
   loop {
+    // A line's doubt is how far its error may be from the known one, either way.
     doubts = doubts_of(network, parts, flows, surpluses)
-    bounds = List.filled_by(flows.size, line => errors[line].abs() + doubts[line])
-    if bounds.all(bound => bound <= allowed) { return none }
+    error_bounds = List.filled_by(flows.size, line => known_errors[line].abs() + doubts[line])
+    if error_bounds.all(bound => bound <= allowed) { return none }
 
     // Solving again is no use if a flow is surely wrong, or if the doubt has stopped shrinking.
-    worst = bounds.find_max_by(bound => bound) else panic("some line is in doubt")
+    worst = error_bounds.find_max_by(bound => bound) else panic("some line is in doubt")
     doubt = doubts.max() else panic("some line is in doubt")
-    if errors[worst].abs() - doubt > allowed or not doubt < last_doubt / 2.0 { return worst }
+    if known_errors[worst].abs() - doubt > allowed or not doubt < last_doubt / 2.0 { return worst }
     last_doubt = doubt
 
-    missing = Legacy.solve(network.is_reference, network.lines, surpluses, order).flows
-    for line, flow in missing { errors[line] += flow }
-    surpluses = surpluses_of(network, surpluses, missing)
+    // This solve is rounded too, so it leaves smaller surpluses for the next round.
+    surplus_flows = Legacy.solve(network.is_reference, network.lines, surpluses, order).flows
+    for line, flow in surplus_flows { known_errors[line] += flow }
+    surpluses = surpluses_of(network, surpluses, surplus_flows)
   }
 }

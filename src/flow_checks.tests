@@ -36,6 +36,8 @@ test "a surplus is found, and none is made up, whatever larger flows cancel besi
   expect first_unbalanced(network, flows, surplus - 1e-9) == 1
 }
 
+expect display_error == 0.0005
+
 // Junction 1 is a hub with two spokes. The right flows are 4.5, 1.5 and 0.5.
 fn hub() -> Network { network_of(4, [(0, 1), (1, 2), (1, 3)]) }
 
@@ -47,7 +49,7 @@ test "errors that cancel are allowed, though their sizes add up to more than the
   expect doubtful_line(hub(), [2, 3, 1], [4.5, 1.575, 0.425], 0.1) == none
 }
 
-test "it gives up if solving again doesn't help" {
+test "the check on accuracy gives up if solving again doesn't help" {
   Legacy.solve.answer_next(Solution { extra_terms: 0, operations: 1, flows: [0.0, 0.0, 0.0] })
   expect doubtful_line(hub(), [2, 3, 1], [4.5, 1.575, 0.425], 0.1) == 0
   expect Legacy.solve.calls.size == 1

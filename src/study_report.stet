@@ -1,15 +1,19 @@
 // Puts a study into words, a block at a time.
 import printf
 import ./cases_file { Case }
+import ./flow_checks { shown_decimals }
 import ./legacy { Line }
 import ./network { Network }
 import ./report { name_of }
 import ./routes { Routes }
 import ./study { CaseLine, Failure, Island, LineFlow, Outcome }
 
-fn three_decimals(megawatts: F64) -> Text {
-  text = megawatts.to_fixed(3)
-  if text == "-0.000" { "0.000" } else { text }
+const zero = F64(0).to_fixed(shown_decimals)
+const negative_zero = "-{zero}"
+
+fn megawatts(power: F64) -> Text {
+  text = power.to_fixed(shown_decimals)
+  if text == negative_zero { zero } else { text }
 }
 
 fn why_failed(base: Network, failure: Failure) -> Text {
@@ -26,7 +30,7 @@ fn why_failed(base: Network, failure: Failure) -> Text {
 
 fn island_row(base: Network, island: Island) -> Text {
   junctions = island.junction_count.with_noun("junction", "junctions")
-  net = three_decimals(island.net_power)
+  net = megawatts(island.net_power)
   cut_off = if island.is_cut_off { ", cut off" } else { "" }
   "  Island {name_of(base, island.reference)}: {junctions}, net {net} MW{cut_off}\n"
 }
@@ -42,9 +46,9 @@ fn suffix(routes: Routes, case_line: CaseLine, line: Line) -> Text {
 fn line_row(base: Network, routes: Routes, row: LineFlow) -> Text {
   line = row.line.line_in(base)
   ends = "{name_of(base, line.from)} {name_of(base, line.to)}"
-  var text = "  Line {ends}{suffix(routes, row.line, line)}: {three_decimals(row.flow)} MW"
+  var text = "  Line {ends}{suffix(routes, row.line, line)}: {megawatts(row.flow)} MW"
   if row.is_overloaded and line.rating is some(rating) {
-    text.add(", over its rating of {three_decimals(rating)}")
+    text.add(", over its rating of {megawatts(rating)}")
   }
 
   text + "\n"
