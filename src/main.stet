@@ -5,45 +5,22 @@
 // use. With --order, it studies the network and its cases in that order alone.
 import cli
 import io
-import system
 import ./cases_file { Case }
 import ./changes { Changes }
+import ./command_error { CommandError }
 import ./comparison { Comparison }
 import ./flow_checks { Tolerance, Untrusted }
+import ./inputs { read_cases, read_network, read_order }
 import ./legacy { Legacy }
 import ./network { Network }
-import ./network_file
+import ./options { Options }
 import ./order { is_order }
+import ./outputs { print, refuse_to_overwrite_network, save }
 import ./report
 import ./routes { Routes }
-import ./saved_order
-import ./statements { BadFile }
 import ./study
 import ./study_report
 import ./trial
-
-// Compares a minimum degree order for a network's equations with the old module's order.
-// Exits with 0 if the new order is adopted, and 1 if the old one is kept.
-// With --order, it uses that order alone, and exits with 1 if anything is overloaded or cut off.
-data Options {
-  network: cli.File,
-  // how far a line's two flows may be apart, or (if above 0.001) a flow over its rating
-  tolerance: Tolerance = 0.001,
-  flows: Bool,       // list every line's flow
-  save: cli.File?,   // write the order to use, with one junction on each line
-  order: cli.File?,  // study the network in this saved order
-  cases: cli.File?,  // with --order, study these outages, new lines and powers too
-}
-  where order is none or save is none, "--save can't be used with --order",
-    cases is none or order is not none, "--cases needs --order"
-
-Options is cli.Cli {
-  network as "NETWORK",
-  tolerance as "--tolerance MW",
-  save as "--save FILE",
-  order as "--order FILE",
-  cases as "--cases FILE"
-}
 
 // All that's ever saved is the order that was chosen for the network that was read.
 claim never uses files except [files.read, save]
@@ -63,96 +40,15 @@ claim before save(file, _) {
     and second == input.path()
 }
 
-type Failure = bad_input(Text) | unfinished(Text)
-
-fn read_text(file: cli.File) -> Text {
-  io.read_text(file.path()) catch e { fail Failure.bad_input("{e.unquoted()}") }
-}
-
-fn refusal_of(file: cli.File, mistake: BadFile) -> Failure {
-  :bad_input("{file}:{mistake.line_number}: {mistake.problem.message()}")
-}
-
-fn read_network(file: cli.File) -> Network {
-  claim before network_file.parse(parsed) {
-    last io.read_text(path, _) returned text and path == file.path() and parsed == text
-  }
-
-  claim if succeeds {
-    last network_file.parse returned network and identical(result, network)
-  }
-
-  text = read_text(file)
-  network = network_file.parse(text) catch e { fail refusal_of(file, e) }
-
-  // An empty file is more likely a failed export than a network.
-  if network.junctions.is_empty() { fail Failure.bad_input("{file}: it has no junctions") }
-  network
-}
-
-fn read_order(file: cli.File, network: Network) -> List<Size> {
-  claim before saved_order.parse(parsed, _) {
-    last io.read_text(path, _) returned text and path == file.path() and parsed == text
-  }
-
-  claim if succeeds { last saved_order.parse returned order and result == order }
-
-  text = read_text(file)
-  saved_order.parse(text, network) catch e {
-    fail match e {
-      BadFile(mistake) => refusal_of(file, mistake)
-      saved_order.MissingJunction(junction) =>
-        Failure.bad_input("{file}: junction {junction.name} is missing from the order")
-    }
-  }
-}
-
-fn read_cases(file: cli.File, base: Network, routes: Routes) -> List<Case> {
-  claim before cases_file.parse(parsed, _, _) {
-    last io.read_text(path, _) returned text and path == file.path() and parsed == text
-  }
-
-  claim if succeeds {
-    last cases_file.parse returned cases and identical(result, cases)
-  }
-
-  text = read_text(file)
-  cases_file.parse(text, base, routes) catch e { fail refusal_of(file, e) }
-}
-
 fn compare(network: Network, tolerance: Tolerance) -> Comparison {
   old_order_fails = "the old order fails, so there's nothing to compare with"
   Comparison(network, tolerance) catch e {
-    fail Failure.unfinished(match e {
+    fail CommandError.unfinished(match e {
       legacy.Unsolved(reason) => "{old_order_fails}: {report.why_unsolved(network, reason)}"
       Untrusted(reason) => "{old_order_fails}: {report.why_untrusted(network, reason)}"
       legacy.OutOfMemory(_) => report.out_of_memory
       trial.Mismatch(mismatch) => report.why_mismatched(mismatch)
     })
-  }
-}
-
-fn check_output(output: cli.File, input: cli.File) {
-  is_input = io.is_same_file(output.path(), input.path()) catch e {
-    fail Failure.bad_input("{e.unquoted()}")
-  }
-
-  if is_input { fail Failure.bad_input("--save would overwrite the network") }
-}
-
-fn save(file: cli.File, text: Str) {
-  claim never uses files except [io.save_or_print]
-  claim before io.save_or_print(path, _) { path == some(file.path()) }
-  claim if succeeds { io.save_or_print returned _ }
-
-  io.save_or_print(file.path(), add => add(text)) catch e {
-    fail Failure.unfinished("the order wasn't saved: {e.unquoted()}")
-  }
-}
-
-fn print(text: Str) {
-  io.with_stdout(add => add(text)) catch e {
-    fail Failure.unfinished("the report is incomplete: {e}")
   }
 }
 
@@ -168,7 +64,7 @@ fn run(options: Options) -> Bool {
   }
 
   network = read_network(options.network)
-  if options.save is some(file) { check_output(file, options.network) }
+  if options.save is some(file) { refuse_to_overwrite_network(file, options.network) }
   comparison = compare(network, options.tolerance)
 
   // Save first, so that a report never announces an order that wasn't saved.
@@ -254,17 +150,6 @@ fn run_study(options: Options, order_file: cli.File) -> u8 {
   print_blocks(base, routes, order, cases, options)
 }
 
-fn report_error(exit_code: u8, message: Str) -> u8 {
-  io.report(exit_code, "grid-order: {system.unquoted_line(message)}")
-}
-
-fn report_failure(failure: Failure) -> u8 {
-  match failure {
-    :bad_input(message) => report_error(2, message)
-    :unfinished(message) => report_error(3, message)
-  }
-}
-
 fn main() -> u8 {
   claim before run(options) {
     last cli.read<Options>(_, _, _, _, _) returned given and identical(options, given)
@@ -286,9 +171,9 @@ fn main() -> u8 {
 
   options = cli.read<Options>("grid-order", reject_repeats: true) catch e { return cli.report(e) }
   if options.order is some(file) {
-    return run_study(options, file) catch failure { report_failure(failure) }
+    return run_study(options, file) catch e { e.report() }
   }
 
-  is_adopted = run(options) catch failure { return report_failure(failure) }
+  is_adopted = run(options) catch e { return e.report() }
   if is_adopted { 0 } else { 1 }
 }

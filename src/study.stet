@@ -31,7 +31,8 @@ pub type Block {
   pub readonly flows: List<LineFlow>,
 }
 
-pub type Failure =
+// Why a block has no flows. The rest of the study goes on.
+pub type BlockFailure =
   | joined_references(TwoReferences)
   | unsolved(Unsolved)
   | untrusted(Untrusted)
@@ -39,7 +40,7 @@ pub type Failure =
   | mismatch(Mismatch)
   | out_of_memory
 
-pub type Outcome = solved(Block) | failed(Failure)
+pub type Outcome = solved(Block) | failed(BlockFailure)
 
 fn is_overloaded(line: Line, flow: F64, tolerance: Tolerance) -> Bool {
   line.rating is some(rating) and flow.abs() > rating + error_limit_for(tolerance)

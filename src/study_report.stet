@@ -6,7 +6,7 @@ import ./legacy { Line }
 import ./network { Network }
 import ./report { name_of }
 import ./routes { Routes }
-import ./study { CaseLine, Failure, Island, LineFlow, Outcome }
+import ./study { BlockFailure, CaseLine, Island, LineFlow, Outcome }
 
 const zero = F64(0).to_fixed(shown_decimals)
 const negative_zero = "-{zero}"
@@ -16,7 +16,7 @@ fn megawatts(power: F64) -> Text {
   if text == negative_zero { zero } else { text }
 }
 
-fn why_failed(base: Network, failure: Failure) -> Text {
+fn why_failed(base: Network, failure: BlockFailure) -> Text {
   match failure {
     :joined_references(pair) =>
       "it joins the references {name_of(base, pair.first)} and {name_of(base, pair.second)}"
