@@ -2,14 +2,16 @@
 // use if it's asked to, and prints the report.
 import ./command_error { CommandError }
 import ./comparison { Comparison }
+import ./comparison_report
 import ./flow_checks { Tolerance, Untrusted }
 import ./inputs { read_network }
 import ./legacy
 import ./network { Network }
 import ./options { Options }
 import ./outputs { print, refuse_to_overwrite_network, save }
-import ./report
+import ./saved_order
 import ./trial
+import ./wording
 
 // Returns the exit code.
 pub fn run(options: Options) -> u8 {
@@ -28,11 +30,11 @@ pub fn run(options: Options) -> u8 {
 
   // Save first, so that a report never announces an order that wasn't saved.
   if options.save is some(file) {
-    save(file, report.order_file(network, comparison.chosen().order))
+    save(file, saved_order.text_of(network, comparison.chosen().order))
   }
 
-  flows = if options.flows { "{report.flows(network, comparison)}\n" } else { "" }
-  print(flows + report.summary(network, comparison))
+  flows = if options.flows { "{comparison_report.flows(network, comparison)}\n" } else { "" }
+  print(flows + comparison_report.summary(network, comparison))
   if comparison.is_adopted() { 0 } else { 1 }
 }
 
@@ -40,10 +42,10 @@ fn compare(network: Network, tolerance: Tolerance) -> Comparison {
   old_order_fails = "the old order fails, so there's nothing to compare with"
   Comparison(network, tolerance) catch e {
     fail CommandError.unfinished(match e {
-      legacy.Unsolved(reason) => "{old_order_fails}: {report.why_unsolved(network, reason)}"
-      Untrusted(reason) => "{old_order_fails}: {report.why_untrusted(network, reason)}"
-      legacy.OutOfMemory(_) => report.out_of_memory
-      trial.Mismatch(mismatch) => report.why_mismatched(mismatch)
+      legacy.Unsolved(reason) => "{old_order_fails}: {wording.why_unsolved(network, reason)}"
+      Untrusted(reason) => "{old_order_fails}: {wording.why_untrusted(network, reason)}"
+      legacy.OutOfMemory(_) => wording.out_of_memory
+      trial.Mismatch(mismatch) => wording.why_mismatched(mismatch)
     })
   }
 }

@@ -5,7 +5,7 @@
 // order, and says which to use. The second studies a network and its cases in a saved order.
 //
 // Each job has three modules. comparison_job and study_job read and write, comparison and study
-// work out the answer, and report and study_report put it into words.
+// work out the answer, and comparison_report and study_report put it into words.
 import cli
 import io
 import ./comparison { Comparison }
@@ -13,7 +13,7 @@ import ./comparison_job
 import ./inputs { read_network }
 import ./options { Options }
 import ./outputs { save }
-import ./report
+import ./saved_order
 import ./study_job
 
 // All that's ever saved is the order that was chosen for the network that was read.
@@ -23,7 +23,7 @@ claim before save(_, text) {
   last read_network returned network
     and last Comparison.new(compared, _) returned comparison
     and identical(compared, network)
-    and report.lists(text, network, comparison.chosen().order)
+    and saved_order.lists(text, network, comparison.chosen().order)
 }
 
 // It's never saved over the network.

@@ -1,5 +1,4 @@
 import ./network_file
-import ./report
 import ./samples { network_of, network_of_either_kind, random_order, with_any_layout }
 import ./statements { BadFile }
 
@@ -9,7 +8,7 @@ fn two_islands() -> Network { network_of(5, [(0, 1), (1, 2), (3, 4)]) }
 test "an order reads back as it was saved, whatever the comments and line endings" (seed: u32) {
   network = network_of_either_kind(seed)
   order = random_order(network, seed)
-  saved = report.order_file(network, order)
+  saved = text_of(network, order)
   expect parse(saved, network) == order and parse(with_any_layout(saved, seed), network) == order
 }
 
@@ -28,7 +27,7 @@ test "an order reads back with any name that a network accepts, first or last" (
         continue
       }
 
-      expect parse(report.order_file(network, order), network) == order
+      expect parse(text_of(network, order), network) == order
     }
   }
 }

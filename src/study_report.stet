@@ -4,9 +4,9 @@ import ./cases_file { Case }
 import ./flow_checks { shown_decimals }
 import ./legacy { Line }
 import ./network { Network }
-import ./report { name_of }
 import ./routes { Routes }
 import ./study { BlockFailure, CaseLine, Island, LineFlow, Outcome }
+import ./wording { name_of }
 
 const zero = F64(0).to_fixed(shown_decimals)
 const negative_zero = "-{zero}"
@@ -20,11 +20,11 @@ fn why_failed(base: Network, failure: BlockFailure) -> Text {
   match failure {
     :joined_references(pair) =>
       "it joins the references {name_of(base, pair.first)} and {name_of(base, pair.second)}"
-    :unsolved(reason) => report.why_unsolved(base, reason)
-    :untrusted(reason) => report.why_untrusted(base, reason)
-    :net_power_overflow => report.too_large
-    :mismatch(mismatch) => report.why_mismatched(mismatch)
-    :out_of_memory => report.out_of_memory
+    :unsolved(reason) => wording.why_unsolved(base, reason)
+    :untrusted(reason) => wording.why_untrusted(base, reason)
+    :net_power_overflow => wording.too_large
+    :mismatch(mismatch) => wording.why_mismatched(mismatch)
+    :out_of_memory => wording.out_of_memory
   }
 }
 

@@ -4,8 +4,8 @@ import ../changes { Changes }
 import ../islands
 import ../legacy { Line }
 import ../network { Network }
-import ../report
 import ../samples { changes_of_either_kind, fields_of, file_of, random_order, realistic_network }
+import ../saved_order
 import ./setup { study_cases, with_files }
 
 // Returns the statements that make these changes, and a network file that has them written in.
@@ -56,7 +56,7 @@ test "each case reads as the network with just its changes written in" (seed: u3
     i => as_case_and_as_network(base, changes_of_either_kind(base, seed ^ u32(i))),
   )
   cases = List.filled_by(3, i => "case c{i}\n{variants[i].0}").join("")
-  with_files(file_of(base), report.order_file(base, random_order(base, seed)), cases, () => {
+  with_files(file_of(base), saved_order.text_of(base, random_order(base, seed)), cases, () => {
     printed = study_cases("--flows").stdout
     blocks = printed.split_text("\n\n").list()
     expect blocks.size == 4

@@ -2,44 +2,11 @@
 import printf
 import unicode
 import ./comparison { Challenge, Comparison }
-import ./flow_checks { Untrusted }
-import ./legacy { Unsolved }
 import ./network { Network }
-import ./trial { Mismatch, Trial }
-
-// Names come from the file, so they mustn't be able to control the terminal.
-pub fn name_of(network: Network, junction: Size) -> Text {
-  printf.replace_control_chars(network.junctions[junction].name)
-}
+import ./trial { Trial }
+import ./wording { name_of, why_unsolved, why_untrusted }
 
 fn three_digits(value: F64) -> Text { printf.format_double(value, 'g', 3) }
-
-pub const too_large = "its numbers grow too large to hold"
-
-pub fn why_unsolved(network: Network, reason: Unsolved) -> Text {
-  match reason {
-    :zero_pivot(junction) => "it meets a zero pivot at junction {name_of(network, junction)}"
-    :overflow => too_large
-  }
-}
-
-pub fn why_untrusted(network: Network, reason: Untrusted) -> Text {
-  match reason {
-    :unbalanced(junction) => "its flows don't balance at junction {name_of(network, junction)}"
-    :too_large => too_large
-    :inaccurate(from, to) => "its flows don't balance closely enough to trust the line from {name_of(network, from)} to {name_of(network, to)}"
-  }
-}
-
-pub const out_of_memory = "the C module ran out of memory"
-
-pub fn why_mismatched(mismatch: Mismatch) -> Text {
-  match mismatch {
-    :bad_order => "bug: the C module and the command disagree on what an order holds"
-    :terms(predicted, counted) =>
-      "bug: {predicted} extra terms were predicted, but the solver counted {counted}"
-  }
-}
 
 // A table with a column for each order that solved the network.
 fn costs(comparison: Comparison) -> Text {
@@ -119,25 +86,4 @@ pub fn flows(network: Network, comparison: Comparison) -> Text {
   }
 
   unicode.format_table(rows, [:left, :left, :right, :right, :right])
-}
-
-// Whether `text` has these junctions' names, one on each line, and nothing else.
-pub spec fn lists(text: [u8], network: Network, order: [Size]) -> Bool {
-  text == order.flat_map(junction => name_line(network, junction))
-}
-
-spec fn name_line(network: Network, junction: Size) -> [u8] {
-  if junction < network.junctions.size {
-    network.junctions[junction].name.bytes + ['\n']
-  } else {
-    []
-  }
-}
-
-// This is for other programs, so nothing is escaped.
-pub fn order_file(network: Network, order: [Size]) -> Text {
-  proved require every junction in order { junction < network.junctions.size }
-  claim lists(result, network, order)
-
-  order.map(junction => "{network.junctions[junction].name}\n").join("")
 }
