@@ -1,4 +1,4 @@
-import ./legacy { Line }
+import ./network { Line }
 import ./samples { network_of }
 import ./statements { BadFile }
 

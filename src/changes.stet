@@ -1,7 +1,6 @@
 // What a case changes in the base network, and the network that results.
 import ./islands { TwoReferences, is_split }
-import ./legacy { Line }
-import ./network { Junction, Network }
+import ./network { Junction, Line, Network }
 import ./operations { is_within }
 
 // The base's lines and junctions are known by their positions in it.

@@ -1,5 +1,5 @@
-import ./legacy { Legacy, Line }
-import ./network { Junction }
+import ./legacy { Legacy }
+import ./network { Junction, Line }
 import ./samples { network_of, network_that_suits_the_old_order, random_network, realistic_network }
 
 fn solution(extra_terms: Size, flows: List<F64>) -> Solution {

@@ -1,7 +1,7 @@
 import math
 import random
-import ./legacy { Line, Solution }
-import ./network { Junction }
+import ./legacy { Solution }
+import ./network { Junction, Line }
 import ./samples { network_of, random_order, realistic_network }
 
 // Junction 1 draws 2.5 MW and junction 2 draws 1.5. The second line points toward the reference.

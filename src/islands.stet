@@ -1,7 +1,7 @@
 // Finds a network's islands, which are its groups of junctions that lines join, and gives each one
 // a reference.
 import graph
-import ./legacy { Line }
+import ./network { Line }
 
 pub data TwoReferences { first: Size, second: Size }
 

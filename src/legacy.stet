@@ -1,13 +1,8 @@
 // The old C module, as Stet sees it. legacy.c answers the port by calling the code in legacy/.
 //
 // A junction is known by its position in the network's list of junctions. The C code doesn't check
-// positions, so each operation requires that they're in range.
-
-// The most that a line should carry either way, in MW. The C module doesn't look at it.
-pub type Rating = F64 where it > 0.0
-
-// A line's flow is positive when it runs from `from` to `to`.
-pub data Line { from: Size, to: Size, reactance: F64, rating: Rating? = none } where from != to
+// positions, so each operation requires that they're in range. It never reads a line's rating.
+import ./network { Line }
 
 pub data Solution {
   extra_terms: Size,  // Counted one by one, as the solver stores them.

@@ -1,9 +1,15 @@
 // A power network: its junctions, the lines between them, and each island's reference.
 import ./islands
-import ./legacy { Line }
 
 // `power` is what the junction puts into the network, in MW, so a load's is negative.
 pub data Junction { name: Text, power: F64, is_marked_reference: Bool = false }
+
+// The most that a line should carry either way, in MW.
+pub type Rating = F64 where it > 0.0
+
+// `from` and `to` are positions in the network's list of junctions. A line's flow is positive
+// when it runs from `from` to `to`.
+pub data Line { from: Size, to: Size, reactance: F64, rating: Rating? = none } where from != to
 
 pub type Network {
   pub readonly junctions: List<Junction>,

@@ -3,8 +3,7 @@
 //   junction NAME POWER [reference]
 //   line FROM TO REACTANCE [RATING]
 import ./islands
-import ./legacy { Line, Rating }
-import ./network { Junction, Network }
+import ./network { Junction, Line, Network, Rating }
 import ./statements { BadFile, Problem, check_name, parse_number, position_of }
 
 // A line as a statement gives it, here or in a case.

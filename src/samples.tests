@@ -1,8 +1,7 @@
 // Networks for the other modules' tests.
 import random
 import ./changes { Changes }
-import ./legacy { Line, Rating }
-import ./network { Junction, Network }
+import ./network { Junction, Line, Network, Rating }
 
 // Junction 0 is a reference, unless the network is empty.
 pub fn network_of(junction_count: Size, ends: [(Size, Size)]) -> Network {

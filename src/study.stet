@@ -2,8 +2,8 @@
 import ./changes { Changes }
 import ./flow_checks { Tolerance, Untrusted, error_limit_for, has_check_failed }
 import ./islands { TwoReferences }
-import ./legacy { Legacy, Line, OutOfMemory, Unsolved }
-import ./network { Network }
+import ./legacy { Legacy, OutOfMemory, Unsolved }
+import ./network { Line, Network }
 import ./operations { operation_count }
 import ./order { is_order }
 import ./trial { Mismatch, Trial }

@@ -1,5 +1,6 @@
 import ./exact { exact_flows }
-import ./legacy { Legacy, Rating, Solution }
+import ./legacy { Legacy, Solution }
+import ./network { Rating }
 import ./model { Model }
 import ./network_file
 import ./samples {

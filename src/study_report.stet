@@ -2,8 +2,7 @@
 import printf
 import ./cases_file { Case }
 import ./flow_checks { shown_decimals }
-import ./legacy { Line }
-import ./network { Network }
+import ./network { Line, Network }
 import ./routes { Routes }
 import ./study { BlockFailure, CaseLine, Island, LineFlow, Outcome }
 import ./wording { name_of }

@@ -2,9 +2,8 @@ import math
 import random
 import ./exact { exact_flows }
 import ./flow_checks { first_unbalanced }
-import ./legacy { Line }
 import ./model { Model }
-import ./network { Junction }
+import ./network { Junction, Line }
 import ./samples {
   network_of, network_of_either_kind, network_with_couplers, random_network, random_order,
   realistic_network,

@@ -2,8 +2,7 @@
 import server/scenarios { run_command, write_file }
 import ../changes { Changes }
 import ../islands
-import ../legacy { Line }
-import ../network { Network }
+import ../network { Line, Network }
 import ../samples { changes_of_either_kind, fields_of, file_of, random_order, realistic_network }
 import ../saved_order
 import ./setup { study_cases, with_files }
