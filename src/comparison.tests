@@ -1,6 +1,9 @@
 import ./legacy { Legacy }
 import ./network { Junction, Line }
-import ./samples { network_of, network_that_suits_the_old_order, random_network, realistic_network }
+import ./samples {
+  chain_numbered_from_middle, network_of, network_that_suits_the_old_order, random_network,
+  realistic_network, three_in_a_row,
+}
 
 fn solution(extra_terms: Size, flows: List<F64>) -> Solution {
   Solution { extra_terms, operations: 1, flows }
@@ -24,7 +27,7 @@ test "flows whose difference overflows don't agree" {
 }
 
 test "the new order is adopted when it saves a term" {
-  comparison = Comparison(network_of(6, [(0, 1), (4, 2), (2, 1), (1, 3), (3, 5)]), 1e-6)
+  comparison = Comparison(chain_numbered_from_middle(), 1e-6)
   expect comparison.old_trial.order == [4, 5, 1, 2, 3] and comparison.old_trial.predicted_terms == 1
   expect comparison.is_adopted() and comparison.chosen().order == [4, 2, 1, 3, 5]
   expect comparison.chosen().predicted_terms == 0
@@ -47,7 +50,7 @@ test "the old order is kept when the solver gives other flows for the new one" {
 test "the old order is kept when only the new one's flows don't balance" {
   Legacy.solve.answer_next(solution(0, [4.0, 1.5]))
   Legacy.solve.answer_next(solution(0, [4.0, 1.6]))
-  comparison = Comparison(network_of(3, [(0, 1), (1, 2)]), 1e-6)
+  comparison = Comparison(three_in_a_row(), 1e-6)
   expect comparison.challenge is :untrusted(:unbalanced(1)) and not comparison.is_adopted()
 }
 
@@ -64,18 +67,12 @@ test "the old order is kept when only the new one meets a zero pivot" {
   expect not comparison.is_adopted() and comparison.chosen().order == comparison.old_trial.order
 }
 
-test "on ordinary networks the flows agree, so the terms decide" (seed: u32) {
-  comparison = Comparison(random_network(seed), 1e-6)
-  :solved(new_trial, _) = comparison.challenge else panic("every reactance is positive")
-  expect comparison.is_adopted()
-    == (new_trial.predicted_terms <= comparison.old_trial.predicted_terms)
-}
-
-test "realistic networks agree within the default tolerance, so the terms decide there too" (
-  seed: u32,
-) {
-  comparison = Comparison(realistic_network(seed), 0.001)
-  :solved(new_trial, _) = comparison.challenge else panic("no capacitor cancels its line")
-  expect comparison.is_adopted()
-    == (new_trial.predicted_terms <= comparison.old_trial.predicted_terms)
+// No line's reactance is cancelled in either network, so the new order always solves it.
+test "on plain and realistic networks the flows agree, so the terms decide" (seed: u32) {
+  for (network, tolerance) in [(random_network(seed), 1e-6), (realistic_network(seed), 0.001)] {
+    comparison = Comparison(network, Tolerance(tolerance))
+    :solved(new_trial, _) = comparison.challenge else panic("the new order should solve it")
+    expect comparison.is_adopted()
+      == (new_trial.predicted_terms <= comparison.old_trial.predicted_terms)
+  }
 }

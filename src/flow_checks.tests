@@ -5,21 +5,21 @@ import ./network { Junction, Line }
 import ./samples { network_of, random_order, realistic_network }
 
 // Junction 1 draws 2.5 MW and junction 2 draws 1.5. The second line points toward the reference.
-fn chain() -> Network { network_of(3, [(0, 1), (2, 1)]) }
+fn lines_into_middle() -> Network { network_of(3, [(0, 1), (2, 1)]) }
 
 test "the reference needn't balance, and the limit itself is allowed" {
-  expect first_unbalanced(chain(), [4.0, -1.5], 0.0) == none
-  expect first_unbalanced(chain(), [each(3.75, 4.25), -1.5], 0.25) == none
+  expect first_unbalanced(lines_into_middle(), [4.0, -1.5], 0.0) == none
+  expect first_unbalanced(lines_into_middle(), [each(3.75, 4.25), -1.5], 0.25) == none
 }
 
 test "too much or too little at any other junction is found" {
-  expect first_unbalanced(chain(), [each(3.5, 4.5), -1.5], 0.25) == 1
-  expect first_unbalanced(chain(), [4.5, -2.0], 0.25) == 2
+  expect first_unbalanced(lines_into_middle(), [each(3.5, 4.5), -1.5], 0.25) == 1
+  expect first_unbalanced(lines_into_middle(), [4.5, -2.0], 0.25) == 2
 }
 
 test "flows whose sum overflows don't balance" {
   largest = F64.max_value()
-  expect first_unbalanced(chain(), [largest, largest], largest) == 1
+  expect first_unbalanced(lines_into_middle(), [largest, largest], largest) == 1
 }
 
 test "a surplus is found, and none is made up, whatever larger flows cancel beside it" (seed: u32) {

@@ -1,8 +1,8 @@
 import ./model { Model }
-import ./samples { network_of, network_of_either_kind }
+import ./samples { chain_numbered_from_middle, network_of, plain_or_realistic_network }
 
 test "each step takes the first junction that has the fewest connections then" (seed: u32) {
-  network = network_of_either_kind(seed)
+  network = plain_or_realistic_network(seed)
   var model = Model(network)
   for junction in order(network) {
     expect model.left().min_by(other => model.neighbors(other).size) == junction
@@ -13,7 +13,7 @@ test "each step takes the first junction that has the fewest connections then" (
 }
 
 test "a chain is taken from its end, however it's numbered" {
-  expect order(network_of(6, [(0, 1), (4, 2), (2, 1), (1, 3), (3, 5)])) == [4, 2, 1, 3, 5]
+  expect order(chain_numbered_from_middle()) == [4, 2, 1, 3, 5]
 }
 
 test "a connection that elimination adds counts against a junction" {

@@ -1,4 +1,4 @@
-import ./samples { island_of, network_of, network_of_either_kind }
+import ./samples { island_of, network_of, plain_or_realistic_network }
 
 fn marking(network: Network, marked: [Int]) -> Network {
   var junctions = copy network.junctions
@@ -21,7 +21,7 @@ test "two marks in one island are refused" {
 test "spreading along the lines from any junction reaches one reference, the marked or the first" (
   seed: u32,
 ) {
-  network = network_of_either_kind(seed)
+  network = plain_or_realistic_network(seed)
   for start in 0..network.junctions.size {
     reached = island_of(start, network.lines)
     expect reached.count(junction => network.is_reference[junction]) == 1

@@ -1,4 +1,4 @@
-import ./samples { file_of, network_of_either_kind, with_any_layout }
+import ./samples { file_of, plain_or_realistic_network, with_any_layout }
 
 test "a file can have comments, blank lines, CR LF, and a line before its junctions" {
   network = parse(
@@ -18,19 +18,19 @@ test "a line may end in a rating" {
 }
 
 test "a network reads back as it was written" (seed: u32) {
-  network = network_of_either_kind(seed)
+  network = plain_or_realistic_network(seed)
   parsed = parse(file_of(network))
   expect parsed.junctions == network.junctions and parsed.lines == network.lines
 }
 
 test "no statement is lost or added, whatever the comments and line endings" (seed: u32) {
-  network = network_of_either_kind(seed)
+  network = plain_or_realistic_network(seed)
   parsed = parse(with_any_layout(file_of(network), seed))
   expect parsed.junctions == network.junctions and parsed.lines == network.lines
 }
 
 test "a mistake is reported on its own line, whatever the comments and line endings" (seed: u32) {
-  network = network_of_either_kind(seed)
+  network = plain_or_realistic_network(seed)
   line_number = network.junctions.size + network.lines.size + 1
   expect parse(with_any_layout("{file_of(network)}bus", seed)) fails BadFile {
     line_number,

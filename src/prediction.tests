@@ -1,7 +1,6 @@
-import random
 import ./legacy { Legacy }
 import ./model { Model }
-import ./samples { network_of, network_of_either_kind }
+import ./samples { network_of, plain_or_realistic_network, random_order }
 
 fn expect_three_counts_to_agree(network: Network, order: [Size]) {
   var model = Model(network)
@@ -19,14 +18,12 @@ test "a ring of five needs two extra terms" {
 }
 
 test "the prediction, the solver and the model agree for any order" (seed: u32, shuffle_seed: u32) {
-  network = network_of_either_kind(seed)
-  var order = Model(network).left(), rng = random.new(shuffle_seed)
-  rng.shuffle(edit order)
-  expect_three_counts_to_agree(network, order)
+  network = plain_or_realistic_network(seed)
+  expect_three_counts_to_agree(network, random_order(network, shuffle_seed))
 }
 
 // Another order of one network is the same order of another, so this covers every order too.
-test "they agree on every way to connect five junctions" {
+test "the prediction, the solver and the model agree on every way to connect five junctions" {
   for choice in 0..1 << 10 {
     var ends = List<(Size, Size)>(), bits = choice
     for a in 1..=5 {

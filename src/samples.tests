@@ -12,6 +12,18 @@ pub fn network_of(junction_count: Size, ends: [(Size, Size)]) -> Network {
   Network(junctions, lines)
 }
 
+// Junction 0 is the reference. Junction 1 draws 2.5 MW and junction 2 draws 1.5, so the right flows
+// are 4 and 1.5.
+pub fn three_in_a_row() -> Network { network_of(3, [(0, 1), (1, 2)]) }
+
+// Junctions 4, 2, 1, 3 and 5 form a chain, which the reference feeds at its middle.
+pub fn chain_numbered_from_middle() -> Network {
+  network_of(6, [(0, 1), (4, 2), (2, 1), (1, 3), (3, 5)])
+}
+
+// The references are 0 and 3, and neither is marked.
+pub fn two_islands() -> Network { network_of(5, [(0, 1), (1, 2), (3, 4)]) }
+
 // Up to 40 junctions, from a scatter of islands to a dense mesh, often with parallel lines.
 pub fn random_network(seed: u32) -> Network {
   var rng = random.new(seed), ends = List<(Size, Size)>()
@@ -98,7 +110,8 @@ pub fn island_of(start: Size, lines: [Line]) -> Set<Size> {
   reached
 }
 
-pub fn network_of_either_kind(seed: u32) -> Network {
+// A test that calls this runs on both random_network and realistic_network.
+pub fn plain_or_realistic_network(seed: u32) -> Network {
   if each(false, true) { realistic_network(seed) } else { random_network(seed) }
 }
 
@@ -172,8 +185,9 @@ pub fn random_changes(base: Network, seed: u32) -> Changes {
   changes
 }
 
-// The same, or with up to four new lines too, which may be parallel to the base's or join islands.
-pub fn changes_of_either_kind(base: Network, seed: u32) -> Changes {
+// A test that calls this runs on random_changes alone, and with up to four new lines too, which may
+// be parallel to the base's or join islands.
+pub fn changes_with_or_without_new_lines(base: Network, seed: u32) -> Changes {
   var rng = random.new(seed ^ 0xaaaa), changes = random_changes(base, seed)
   for _ in 0..each(0, 1 + rng.below(4)) {
     (from, to) = (rng.below(base.junctions.size), rng.below(base.junctions.size))

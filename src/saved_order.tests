@@ -1,12 +1,11 @@
 import ./network_file
-import ./samples { network_of, network_of_either_kind, random_order, with_any_layout }
+import ./samples {
+  network_of, plain_or_realistic_network, random_order, two_islands, with_any_layout,
+}
 import ./statements { BadFile }
 
-// The references are j0 and j3.
-fn two_islands() -> Network { network_of(5, [(0, 1), (1, 2), (3, 4)]) }
-
 test "an order reads back as it was saved, whatever the comments and line endings" (seed: u32) {
-  network = network_of_either_kind(seed)
+  network = plain_or_realistic_network(seed)
   order = random_order(network, seed)
   saved = text_of(network, order)
   expect parse(saved, network) == order and parse(with_any_layout(saved, seed), network) == order

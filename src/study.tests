@@ -4,8 +4,8 @@ import ./network { Rating }
 import ./model { Model }
 import ./network_file
 import ./samples {
-  changes_of_either_kind, island_of, network_of, network_of_either_kind, network_with_couplers,
-  random_changes, random_order,
+  changes_with_or_without_new_lines, island_of, network_of, network_with_couplers,
+  plain_or_realistic_network, random_changes, random_order, two_islands,
 }
 
 fn solved(take outcome: Outcome) -> Block {
@@ -91,8 +91,8 @@ test "a part that's cut off takes its first junction, which leaves the order" {
 }
 
 test "each island keeps the base's reference, or else is cut off and takes its first" (seed: u32) {
-  base = network_of_either_kind(seed)
-  changes = changes_of_either_kind(base, seed)
+  base = plain_or_realistic_network(seed)
+  changes = changes_with_or_without_new_lines(base, seed)
   var lines = List<Line>()
   for at, line in base.lines {
     if not changes.lines_out.has(at) { lines.push(line) }
@@ -121,7 +121,7 @@ test "each island keeps the base's reference, or else is cut off and takes its f
 }
 
 test "a case costs what the model says, and never more operations than the base" (seed: u32) {
-  base = network_of_either_kind(seed)
+  base = plain_or_realistic_network(seed)
   (saved, changes) = (random_order(base, seed), random_changes(base, seed))
   solution = solved(solve(base, saved, changes, 0.001)).trial.solution
   expect solution.operations
@@ -147,9 +147,6 @@ test "a new line joins a part up again, comes last, and is overloaded by its own
     LineFlow { line: :new(Box.of(rated)), flow: -8.0, is_overloaded: true },
   ]
 }
-
-// The references are 0 and 3, and neither is marked.
-fn two_islands() -> Network { network_of(5, [(0, 1), (1, 2), (3, 4)]) }
 
 test "a part that moves to another island takes its reference, even one that's later in the file" {
   changes = Changes { lines_out: Set.of([0]), lines_in: [tie(2, 4)] }

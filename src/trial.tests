@@ -5,8 +5,8 @@ import ./flow_checks { first_unbalanced }
 import ./model { Model }
 import ./network { Junction, Line }
 import ./samples {
-  network_of, network_of_either_kind, network_with_couplers, random_network, random_order,
-  realistic_network,
+  network_with_couplers, plain_or_realistic_network, random_network, random_order,
+  realistic_network, three_in_a_row,
 }
 
 // Kirchhoff's two laws leave only one answer, so together they check the solver completely.
@@ -49,7 +49,7 @@ test "in either order, the flows balance at each junction and around each loop" 
 }
 
 // An angle can reach 100,000 here, and its rounding error is divided by reactances of 0.00001.
-test "so they do with capacitors, bus ties and marked references" (seed: u32) {
+test "the flows obey Kirchhoff's laws with capacitors, bus ties and marked references" (seed: u32) {
   expect_kirchhoffs_laws(realistic_network(seed), 1e-4, 1e-9)
 }
 
@@ -108,23 +108,21 @@ test "flows that are accepted are right to the limit, and those well within it a
 }
 
 test "the old order goes by the connections at the start" (seed: u32) {
-  network = network_of_either_kind(seed)
+  network = plain_or_realistic_network(seed)
   model = Model(network)
   expect Trial.of_old_order(network, 0.001).order
     == model.left().sorted_by(junction => model.neighbors(junction).size)
 }
 
-fn chain() -> Network { network_of(3, [(0, 1), (1, 2)]) }
-
 // `answer_next` stands in for a bug in the C module.
 test "a wrong order from the C module is refused before it's used" {
   order: List<Size> = each([1], [1, 2, 1], [0, 1, 2], [1, 3])
   Legacy.order_by_connections.answer_next(order)
-  expect Trial.of_old_order(chain(), 0.001) fails Mismatch.bad_order
+  expect Trial.of_old_order(three_in_a_row(), 0.001) fails Mismatch.bad_order
   expect Legacy.solve never called
 }
 
 test "a count that differs from the prediction is refused" {
   Legacy.solve.answer_next(Solution { extra_terms: 1, operations: 6, flows: [4.0, 1.5] })
-  expect Trial.of_new_order(chain(), 0.001) fails Mismatch.terms(0, 1)
+  expect Trial.of_new_order(three_in_a_row(), 0.001) fails Mismatch.terms(0, 1)
 }

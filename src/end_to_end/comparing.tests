@@ -1,7 +1,7 @@
 // A comparison's report and its verdict.
 import server/scenarios { CommandResult, run_command, write_file }
 import ../samples { file_of, network_that_suits_the_old_order }
-import ./networks { chain, valley }
+import ./networks { middle_first_chain, valley }
 import ./setup { no_verdict, with_files }
 
 test "a comparison reports both orders' terms and operations, and the verdict" with scenarios {
@@ -19,14 +19,14 @@ test "a comparison reports both orders' terms and operations, and the verdict" w
 
     """
 
-  with_files(chain, () => {
+  with_files(middle_first_chain, () => {
     expect run_command("net") == CommandResult { stdout: expected }
   })
 }
 
 test "ratings make no difference to a comparison" with scenarios {
-  with_files(chain, () => {
-    write_file("rated", chain.replace("line hub b 0.5", "line hub b 0.5 10"))
+  with_files(middle_first_chain, () => {
+    write_file("rated", middle_first_chain.replace("line hub b 0.5", "line hub b 0.5 10"))
     expect run_command("rated --flows") == run_command("net --flows")
   })
 }
@@ -67,7 +67,7 @@ test "if only the new order fails, the report has just the old one" with scenari
 
     """
 
-  with_files("{chain}\nline hub a -1", () => {
+  with_files("{middle_first_chain}\nline hub a -1", () => {
     expect run_command("net") == CommandResult { exit_code: 1, stdout: expected }
   })
 }
@@ -100,7 +100,7 @@ test "--flows lists each line before a comparison's summary" with scenarios {
     c     east  16.000000  16.000000           0
     """
 
-  with_files(chain, () => {
+  with_files(middle_first_chain, () => {
     expect run_command("net --flows").stdout == "{expected}\n\n{run_command("net").stdout}"
   })
 }

@@ -1,6 +1,6 @@
 // Names come from the files, so they mustn't be able to control the terminal.
 import server/scenarios { run_command, write_file }
-import ./networks { chain, valley }
+import ./networks { middle_first_chain, valley }
 import ./setup { study_cases, with_files }
 
 test "no name in a comparison's summary can send control characters" with scenarios {
@@ -12,7 +12,7 @@ test "no name in a comparison's summary can send control characters" with scenar
 
 test "no name in --flows, or in why the new order fails, can send control characters"
     with scenarios {
-  network = "{chain}\nline hub a -1".replace(" a ", " \x1b[2Ja ")
+  network = "{middle_first_chain}\nline hub a -1".replace(" a ", " \x1b[2Ja ")
   with_files(network, () => {
     report = run_command("net --flows").stdout
     expect report.count("[2Ja") == 4 and not report.has(0x1b)

@@ -3,7 +3,7 @@
 pub const valley: [u8] = embed "../../examples/valley.txt"
 
 // The middle of the chain comes first, so the old order takes it too early.
-pub const chain = """
+pub const middle_first_chain = """
   junction hub 0
   junction b -2
   junction a -4

@@ -3,7 +3,9 @@ import server/scenarios { run_command, write_file }
 import ../changes { Changes }
 import ../islands
 import ../network { Line, Network }
-import ../samples { changes_of_either_kind, fields_of, file_of, random_order, realistic_network }
+import ../samples {
+  changes_with_or_without_new_lines, fields_of, file_of, random_order, realistic_network,
+}
 import ../saved_order
 import ./setup { study_cases, with_files }
 
@@ -52,7 +54,7 @@ test "each case reads as the network with just its changes written in" (seed: u3
   base = realistic_network(seed)
   variants = List.filled_by(
     3,
-    i => as_case_and_as_network(base, changes_of_either_kind(base, seed ^ u32(i))),
+    i => as_case_and_as_network(base, changes_with_or_without_new_lines(base, seed ^ u32(i))),
   )
   cases = List.filled_by(3, i => "case c{i}\n{variants[i].0}").join("")
   with_files(file_of(base), saved_order.text_of(base, random_order(base, seed)), cases, () => {

@@ -1,11 +1,11 @@
 // What --save writes, and when it leaves its file alone.
 import server/scenarios { CommandResult, check_all_or_nothing, read_file, run_command }
 import ../legacy { Legacy }
-import ./networks { chain, coast, coast_base, coast_flows }
+import ./networks { coast, coast_base, coast_flows, middle_first_chain }
 import ./setup { refusal, with_files }
 
 test "--save writes the new order if it's adopted, and otherwise the old one" with scenarios {
-  with_files(chain, () => {
+  with_files(middle_first_chain, () => {
     expect run_command("net --save order") == run_command("net")
     expect read_file("order") == "west\na\nb\nc\neast\n"
 
@@ -23,16 +23,16 @@ test "a run that reaches no verdict leaves the saved order alone" with scenarios
 }
 
 test "--save won't overwrite the network, and reports a file that it can't write" with scenarios {
-  with_files(chain, () => {
+  with_files(middle_first_chain, () => {
     expect run_command("net --save ./net") == refusal(2, "--save would overwrite the network")
-    expect read_file("net") == chain
+    expect read_file("net") == middle_first_chain
     expect run_command("net --save absent/order")
       == refusal(3, "the order wasn't saved: absent/order: no such file or folder")
   })
 }
 
 test "whatever fails, the saved order is the last one or the new one" with scenarios {
-  with_files(chain, order: "b\n", () => { check_all_or_nothing("net --save order") })
+  with_files(middle_first_chain, order: "b\n", () => { check_all_or_nothing("net --save order") })
 }
 
 test "--order solves in the order that --save wrote, and in no other" with scenarios {
