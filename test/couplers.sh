@@ -2,6 +2,7 @@
 # Runs the built program, $PROGRAM, on large networks with couplers, whose rounding errors add up.
 # Each is fed by one line from Dam, so that line's flow is known, and it's just over its rating.
 set -eu
+. "$(dirname "$0")/expect_exit.sh"
 
 hub() {
   awk -v coupler="$1" 'BEGIN {
@@ -28,13 +29,12 @@ lattice() {
 }
 
 # Takes the exit code, a line that has to be printed, and the options.
-expect() {
-  expected_code=$1 expected_line=$2
+expect_line() {
+  exit_code=$1 expected_line=$2
   shift 2
-  code=0
-  "$PROGRAM" "$@" net > out 2>&1 || code=$?
-  if [ "$code" != "$expected_code" ] || ! grep -qxF "$expected_line" out; then
-    echo "$*: expected exit code $expected_code and \"$expected_line\", but got $code: $(cat out)"
+  expect_exit "$exit_code" "$@" net
+  if ! grep -qxF "$expected_line" out err; then
+    echo "$*: expected \"$expected_line\", but got: $(cat out err)"
     exit 1
   fi
 }
@@ -44,19 +44,19 @@ no_verdict="grid-order: the old order fails, so there's nothing to compare with:
 
 # The flow from Dam is 0.0004 MW out.
 hub 1e-6
-expect 0 'The new order is adopted.' --save order
-expect 1 '  Line Dam Hub: 10000.000 MW, over its rating of 9999.700' --order order
+expect_line 0 'The new order is adopted.' --save order
+expect_line 1 '  Line Dam Hub: 10000.000 MW, over its rating of 9999.700' --order order
 
 # It's 0.4 MW out, and then 6 MW.
 hub 1e-9
-expect 3 "$no_verdict $doubt Hub" --save order
-expect 3 "Base fails: $doubt Hub" --order order
+expect_line 3 "$no_verdict $doubt Hub" --save order
+expect_line 3 "Base fails: $doubt Hub" --order order
 hub 1e-10
-expect 3 "Base fails: $doubt Hub" --order order --tolerance 0.01
+expect_line 3 "Base fails: $doubt Hub" --order order --tolerance 0.01
 
 # In the old order it's 0.0002 MW out, and then 0.011 MW. --tolerance 0 saves that order.
 lattice 1e-4
-expect 1 'The old order is kept, because the flows differ by more than the tolerance.' --save order --tolerance 0
-expect 1 '  Line Dam 0: 48400.000 MW, over its rating of 48399.995' --order order
+expect_line 1 'The old order is kept, because the flows differ by more than the tolerance.' --save order --tolerance 0
+expect_line 1 '  Line Dam 0: 48400.000 MW, over its rating of 48399.995' --order order
 lattice 1e-6
-expect 3 "Base fails: $doubt 0" --order order
+expect_line 3 "Base fails: $doubt 0" --order order

@@ -1,10 +1,11 @@
 #!/bin/sh
 # Runs the built program, $PROGRAM, on large networks, and checks its answers without its help.
 set -eu
+. "$(dirname "$0")/expect_exit.sh"
 
 # Each network's only reference is its first junction, 0.
 check() {
-  "$PROGRAM" "$1" --flows --save order > out
+  expect_exit 0 "$1" --flows --save order
 
   awk '$1 == "junction" && $2 != 0 { print $2 }' "$1" > expected
   sort -n order | cmp - expected
@@ -49,9 +50,7 @@ awk 'BEGIN { n = 0 } $1 == "line" { ends[n++] = $2 " " $3 } END {
   }
   print "case quiet"
 }' continent > cases
-code=0
-"$PROGRAM" --order order --cases cases --flows continent > out || code=$?
-test "$code" = 1
+expect_exit 1 --order order --cases cases --flows continent
 
 # In each block, the islands hold every junction, all but their references balance as far as three
 # places can show, and the operations are no more than the base's.
@@ -83,7 +82,7 @@ sed '1,/^Case quiet/d' out | cmp - base
 # Replacing every line by a new one just like it changes nothing but their names. This is slow if
 # each `in` looks at all the others.
 awk 'BEGIN { print "case rebuilt" } $1 == "line" { print "in", $2, $3, $4 "\nout", $2, $3 }' continent > cases
-"$PROGRAM" --order order --cases cases --flows continent > out
+expect_exit 0 --order order --cases cases --flows continent
 sed '/^  Line/s/:/ new:/' base > expected
 sed '1,/^Case rebuilt/d' out | cmp - expected
 
@@ -99,5 +98,5 @@ grep -q '^Extra terms counted  *0  *0$' out
 awk 'BEGIN { print "junction a 0\njunction b -100000"; for (i = 0; i < 200000; i++) print "line a b 1" }' > bundle
 awk 'BEGIN { print "case half"; for (i = 1; i < 200000; i += 2) print "out b a", i }' > cases
 echo b > order
-"$PROGRAM" --order order --cases cases --flows bundle > out
+expect_exit 0 --order order --cases cases --flows bundle
 test "$(tail -n 1 out)" = '  Line a b 200000: 1.000 MW'

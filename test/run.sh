@@ -1,18 +1,8 @@
 #!/bin/sh
 # Runs the built program, $PROGRAM, on the README's example. It starts in an empty folder.
 set -eu
+. "$(dirname "$0")/expect_exit.sh"
 valley=$(dirname "$0")/../examples/valley.txt
-
-expect_exit() {
-  expected_code=$1
-  shift
-  code=0
-  "$PROGRAM" "$@" > out 2> err || code=$?
-  if [ "$code" != "$expected_code" ]; then
-    echo "$*: expected exit code $expected_code, but got $code: $(cat err)"
-    exit 1
-  fi
-}
 
 expect_exit 0 "$valley" --save order
 diff - out <<END
