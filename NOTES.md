@@ -1,7 +1,5 @@
 # Notes
 
-The *error limit* is 0.001 MW, or the tolerance if that's larger.
-
 ## Rules that must always hold
 1. Every island has exactly one reference, in a network and in each of its cases.
 2. Every order that's solved has each junction exactly once, apart from the references, which it
@@ -47,9 +45,8 @@ The *error limit* is 0.001 MW, or the tolerance if that's larger.
   1e-14 of the sum of 1 / |reactance| over the junction's lines.
 - The solver's flows are never corrected. An order or a block fails if a flow's error, plus the 0.0005 MW
   that showing three decimals can add, may be over the error limit. The reason names that line.
-  A network with negative reactances gets the same check, though it promises nothing there.
-- That error includes the worst that rounding could do to every number. So at the default tolerance,
-  flows whose sizes add up to about 1e12 MW fail, unless a reference parts them from each other.
+  That error includes the worst that rounding could do to every number. A network with negative
+  reactances gets the same check, though it promises nothing there.
 - A flow is too large to hold if 2^-52 of it is more than the error limit. If the flows balance, the
   reason given is "its numbers grow too large to hold". A block also fails in those words if an
   island's net power overflows.
@@ -57,11 +54,12 @@ The *error limit* is 0.001 MW, or the tolerance if that's larger.
 ### Comparing
 - If only the new order meets a zero pivot, overflows or fails a check on its flows, the old one is kept.
 - If the flows differ and the new order also adds more terms, the report gives the flows as the reason.
-- `--save` replaces its file all at once. It leaves the file alone if there's no verdict. If the report
-  is redirected to the same file, the report is lost.
+- `--save` replaces its file all at once. It leaves the file alone if there's no verdict.
 
 ### Studying
 - A block lists the base's lines in file order. Each keeps the names and the number that it has in the
-  base, whatever is out or new. A new line keeps the names and the direction of its statement.
+  base, whatever is out or new. New lines follow in the case's order, each with the names and the
+  direction of its statement.
+- A block's terms and operations include its new lines.
 - MW have three decimals and no commas, and never read -0.000.
 - Running out of memory in the solver costs just that block.

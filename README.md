@@ -1,15 +1,41 @@
 # Ordering the Grid Equations
 
-`grid-order` reorders a power network's equations by minimum degree, so that solving them creates
-fewer extra terms. It runs the old C module's solver (in legacy/) in both the old order and the new
-one, compares the two, and says which to use. It can then study outages in the order that it saved.
+`grid-order` is a command for analysts who work out how power flows through an electrical network of
+junctions and lines (a DC load flow). Their solver, the old C module in legacy/, eliminates the
+junctions' equations one at a time, and the order decides how much work that takes. Eliminating a
+junction connects its neighbors to each other, and each such pair that no line joins is an *extra term*.
 
-## Running it
+The module's *old order* goes by how many connections each junction starts with. The *new order*
+always takes the junction that has the fewest at that moment. The command has two jobs. It **compares**
+the two orders, and saves the one to use. Then it **studies** outages and other changes in that order.
 
-    stet release -o out/grid-order    # needs a C compiler; ship the whole of out/
-    out/grid-order examples/valley.txt
+## A day's work
+
+Build the command with `stet release -o out/grid-order`. That needs a C compiler, and if you ship the
+command, ship the whole of out/.
+
+### Describe the network
+
+These are some of the statements in examples/valley.txt:
 
 ```
+$ grep -E 'Dam|junction Crossing' examples/valley.txt
+junction Dam          0  reference
+junction Crossing   -40
+line Dam       Crossing  0.04       180
+line Dam       Crossing  0.04       180
+line Dam       Works     0.11       180
+```
+
+A junction has a name and the MW that it puts in, so a load is negative. A line has two ends, a
+reactance that may be negative but not 0, and perhaps a rating in MW, above 0, which only a study uses.
+Junctions that lines join form an *island*. Each island has one *reference*, which makes up its
+balance: the junction that's marked, or else its first. Any file may have blank lines and # comments.
+
+### Compare the orders, and save one
+
+```
+$ out/grid-order --save order.txt examples/valley.txt
 13 junctions, 14 lines, 2 islands
 
                        Old order  New order
@@ -22,194 +48,159 @@ Tolerance: 0.001 MW
 The new order is adopted.
 ```
 
-An *extra term* is a pair of junctions that elimination connects and no line does. *Operations* are
-the solver's multiplications and divisions, in elimination and substitution.
+*Operations* are the solver's multiplications and divisions. The new order is adopted if it adds no
+more terms than the old one, and their flows agree within the tolerance. Otherwise the old one is kept.
+Either way, order.txt now has the order to use, with one junction's name on each line.
 
-| Option | What it does |
-|-|-|
-| `--tolerance MW` | Sets how far a line's two flows may be apart. The default is 0.001. A larger one also lets a flow be that far wrong, or a junction that far out of balance. |
-| `--flows` | Lists every line's flow in both orders, in MW, and the difference. |
-| `--save FILE` | Writes the order to use, new or old, with one junction's name on each line. |
+### Study some cases
 
-An option that takes a value is refused if it's given twice, even with the same value.
-
-It exits with 0 if the new order is adopted, 1 if the old one is kept, 2 for a bad file or option,
-and 3 if it couldn't finish, as when the old order can't solve the network or a write fails. Any
-other code means that it was cut short: 101 if it or the C module crashed, as when the system kills
-the solver for lack of memory, 102 if the command itself ran out of memory, and 141 if the report's
-reader left, as `| head` does. The order is saved before the report is printed, so it may have been
-saved even then.
-
-Most of the time goes to solving in the old order, and depends on the network's shape. The lattice of
-90,000 junctions in test/large.sh takes about ten seconds, and the same with 360,000 about six
-minutes. A full square mesh of 90,000, the old order's bad case, takes minutes. So does a radial
-network that's listed outward from its source: over five for a tree of 50,000 junctions, against under
-a second if it's listed from its leaves inward. No order is saved without that solve.
-
-## The network file
+The network as given is the *base*. Each *case* starts from it, and makes its changes in any order:
 
 ```
-junction Dam   0  reference    # name, and MW put in
-junction Mill  -65             # a load is negative
-line Dam Mill  0.04            # from, to, and reactance
-line Dam Mill  0.04  120       # and a rating in MW, above 0, which only a study uses
-```
+$ cat examples/cases.txt
+case repair
+out Dam Crossing 1      # the first of the two lines between them
+power Mill -100         # while the mill draws more
 
-This is a DC load flow. Each island has one reference, which makes up its balance: the junction
-that's marked, or else its first. Lines may be parallel, and a reactance may be negative, but not 0.
-
-Where all reactances are positive, every flow is right to within 0.001 MW, or the tolerance if that's
-larger, or else that order fails. Rounding can do that if reactances differ by about ten powers of
-ten, or by five in a large network with many near-zero lines. Join the two ends of such a line into
-one junction, or raise `--tolerance`. Checking such a network can take another solve or more, whose
-time isn't in the count of operations.
-
-An order also fails if a flow is too large to hold that closely. Short of that, if the reactances
-around a loop add up to 0, or nearly, both orders can give the same wrong flows, which still balance,
-and nothing warns of it.
-
-Even an ordinary series capacitor can give the old order a zero pivot, so that nothing is saved, though
-another order would solve the network. Then write an order by hand, and study the network in that.
-Try moving the junction that the message names to later in the order.
-
-## Studying outages
-
-    out/grid-order --save order NETWORK
-    out/grid-order --order order --cases cases NETWORK
-
-`--order FILE` solves the network as given, which is the *base*, and then each case in `--cases FILE`,
-if there is one. It uses the saved order alone, and compares and adopts nothing. `--save` with
-`--order`, or `--cases` without it, is a bad option. Both files have the network's comments, blank
-lines and line endings.
-
-The order has one name on each line. A junction that's now a reference is skipped, and one that's
-unknown, repeated or missing is refused. Each case starts from the base:
-
-```
 case storm
-out Shore Quay      # takes out the line between them, named either way round
-out Dam Mill 1      # parallel lines need a number, from 1 in the base's file order
-power Mill -100     # replaces a junction's power
+out Market Shore
 
 case tie
 out Market Shore
-in Quay Works 0.1 40    # puts in a new line, with a reactance and any rating, as `line` does
+in Works Harbor 0.1 80  # a new line, with its reactance and rating
 ```
 
-A case's changes may come in any order. A new line may be parallel to the base's, but not to another
-new one. `out` only names the base's lines, so `out` and `in` between two junctions replace a line.
-
-The report has a block for the base, and then one for each case:
+`out` takes out one of the base's lines, named either way round. Parallel lines need a number, from 1
+in the network file's order. `power` replaces a junction's power. `in` puts in a line, which may be
+parallel to the base's but not to another new one. To replace a line, use both `out` and `in`.
 
 ```
-Case storm: 0 extra terms, 16 operations
-  Island Dam: 5 junctions, net -210.000 MW
-  Island Quay: 1 junction, net -30.000 MW, cut off
-  Line Mill Dam 2: -138.000 MW, over its rating of 120.000
+$ out/grid-order --order order.txt --cases examples/cases.txt examples/valley.txt
+Base: 1 extra term, 57 operations
+  Island Dam: 11 junctions, net -340.000 MW
+  Island Diesel: 2 junctions, net -4.000 MW
 
-Case tie: 1 extra term, 26 operations
-  Island Dam: 6 junctions, net -200.000 MW
-  Line Quay Works new: -50.000 MW, over its rating of 40.000
+Case repair: 1 extra term, 57 operations
+  Island Dam: 11 junctions, net -375.000 MW
+  Island Diesel: 2 junctions, net -4.000 MW
+  Line Dam Crossing 2: 220.179 MW, over its rating of 180.000
+
+Case storm: 1 extra term, 48 operations
+  Island Dam: 8 junctions, net -245.000 MW
+  Island Shore: 3 junctions, net -95.000 MW, cut off
+  Island Diesel: 2 junctions, net -4.000 MW
+
+Case tie: 3 extra terms, 67 operations
+  Island Dam: 11 junctions, net -340.000 MW
+  Island Diesel: 2 junctions, net -4.000 MW
+  Line Works Harbor new: 95.000 MW, over its rating of 80.000
 ```
 
-Each island is listed under its reference, with the sum of its powers, the reference's own included.
-The base's references stay, marked or not. A part that's *cut off* from them takes its first junction.
-Then come the lines whose flow, either way, exceeds their rating by more than 0.001 MW, or
-`--tolerance` if that's larger. `--flows` lists every line in service there instead. New lines come
-last, in the case's order, with `new` in place of a number. They're in the counts too, which may then
-exceed the base's.
+The report has a *block* for the base and for each case. It lists each island under its reference,
+with the sum of all its powers. The base's references stay, marked or not, and a part that's *cut off*
+from them takes its first junction. Then come the lines that are overloaded, with new ones last. Here
+the repair overloads the other line from Dam, and the storm cuts off the shore. The tie brings it back,
+but is overloaded itself. If a block fails, it's one line that says why, and the rest still run.
 
-**Any reference is taken to supply its island,** even a load with no lines, which is its own reference.
-So a tie to a lone load can look like a cure: nothing is cut off, and the study may exit with 0, though
-no load has a source. The only sign is the name of the island's reference, and its net power.
+## Options and exit codes
 
-If the solver fails on a block, the block is one line that says why, and the rest still run. The same
-goes for a case whose new lines leave two of the base's references in one island, since an island
-has just one, and the saved order has no turn for the other. To study such a tie, put it in the
-network file, with at most one of the two marked, and save a new order.
+| Option | What it does |
+|-|-|
+| `--save FILE` | Writes the order to use. It can't go with `--order`, or overwrite the network. |
+| `--order FILE` | Studies the network in this order, and compares nothing. A junction that's now a reference is skipped, and one that's unknown, repeated or missing is refused. |
+| `--cases FILE` | Studies these cases too. It needs `--order`. |
+| `--flows` | Lists the flow on every line in service. A comparison shows it for both orders. |
+| `--tolerance MW` | Sets how far a line's flows in the two orders may be apart. The default is 0.001. |
 
-A study exits with 2 for a bad file or option, before any report. Otherwise it exits with 3 if a block
-failed or a write did, else 1 if anything is overloaded or cut off, else 0. Other codes mean what
-they do above. On the lattice of 90,000 junctions, each case takes about a tenth of a second.
-The order wasn't chosen for new lines, so a case with 1,000 long ones there takes about a minute.
+The *error limit* is 0.001 MW, or the tolerance if that's larger. It's how far a flow or a junction's
+balance may be out, and how far a line may be over its rating before it's called overloaded. An option
+that takes a value is refused if it's given twice, even with the same value.
 
-## How far you can trust it
+| Exit code | In a comparison | In a study |
+|-|-|-|
+| 0 | The new order is adopted. | Every block is solved, with nothing to report. |
+| 1 | The old order is kept. | Something is overloaded or cut off, and no block failed. |
+| 2 | A file or an option is bad. | The same, and nothing is reported. |
+| 3 | It couldn't finish, as when the old order or a write fails. | A block or a write failed. |
 
-The proofs cover what the command does with your options and files once it has parsed them. They
-don't cover the parsing, the C module, the report's wording or the writing of the saved file. So **it
-isn't proved that the flows are right**, and below, "solved" only means that the solver's answer
-passed the checks that are made on every run.
+## Limits and warnings
 
-**Proved for a comparison,** whenever it reaches a verdict. What "connected" and "extra term" mean is
-defined in src/elimination.stet, from the network's lines alone.
-- Every island has exactly one reference: the junction that's marked, or else its first.
-- The new order has every junction exactly once, apart from the references, which it never has.
-- Each junction in the new order has the fewest connections of those left at its turn, counting the
-  ones that earlier steps added. A tie goes to the one that's earlier in the file.
-- For any order, the prediction is exactly the number of pairs that elimination connects and no
-  line does.
-- The old order is the one that the C module gave for this network. Each order's results are the
-  solver's answer for that order, with this network's lines and powers.
-- The new order is adopted exactly when it solves the network, adds no more extra terms, and has a
-  flow within the tolerance of the old order's on every line. Otherwise the old order is chosen. So
-  the chosen order never adds more terms than the old one.
-- If both orders solve it, the verdict is that the flows differ exactly when some line's do.
-- The tolerance and the files are the ones that the options name, and the parser gets the whole file.
-- Unless a write fails, the exit code is 0 if the new order is adopted, and 1 if the old one is kept.
-- The text that `--save` is given to write has just the chosen order's names, in that order. It's
-  only written after the system has said that the file isn't the network, and nothing else
-  writes a file. With `--save`, the exit code is 0 or 1 only if the save to that file succeeded.
+- **Any reference is taken to supply its island,** even a load with no lines, which is its own
+  reference. So a tie to a lone load can look like a cure: nothing is cut off, and the study may exit
+  with 0, though no load has a source. The only sign is the island's reference and its net power.
+- **Negative reactances can give wrong flows with no warning.** If the reactances around a loop add up
+  to 0, or nearly, both orders can give the same wrong flows, which still balance.
+- **A series capacitor can stop the old order** with a zero pivot, even an ordinary one. Nothing is
+  saved then, though another order would solve the network. Write one by hand, with the junction that
+  the message names later in it, and study the network in that.
+- **Rounding can make an order fail.** Where all reactances are positive, every flow is right to within
+  the error limit, or else that order fails. That can happen if reactances differ by about ten powers
+  of ten, or by five in a large network with many near-zero lines. Join such a line's ends into one
+  junction, or raise `--tolerance`. An order also fails if a flow is too large to hold that closely.
+  At the default tolerance, flows whose sizes add up to about 1e12 MW fail, unless a reference parts
+  them from each other.
+- **A case fails if it joins two of the base's references,** since the saved order has no turn for
+  either. To study such a tie, put it in the network file, with at most one of the two marked, and
+  save a new order.
+- **A comparison can be slow,** since no order is saved without solving in the old one. The lattice of
+  90,000 junctions in test/large.sh takes about ten seconds, and one of 360,000 about six minutes. A
+  full square mesh of 90,000 takes minutes. A tree of 50,000 takes over five minutes if it's listed
+  outward from its source, but under a second if it's listed from its leaves inward.
+- **New lines and near-zero lines slow it down.** A case on the lattice of 90,000 takes about a tenth
+  of a second, but about a minute with 1,000 long new lines, which the order wasn't chosen for.
+  Checking a network with near-zero lines can take more solves, which the operations don't count.
+- **The report is lost if you redirect it to the file that `--save` names,** since saving replaces it.
+- **Any other exit code means that it was cut short.** It's 101 if the command or the C module crashed,
+  as when the system kills the solver for lack of memory, 102 if the command itself ran out of memory,
+  and 141 if the report's reader left, as `| head` does. The order is saved before the report is
+  printed, so it may have been saved even then.
 
-It isn't proved that a verdict is always reached. But choosing the references fails only if two in one
-island are marked, and a network is called unsolvable only if the old order failed on it.
+## What's proved, and what's only tested
 
-**Proved for a study:**
-- The order that's read has every junction exactly once, apart from the base's references.
-- The base is solved first, and then each case in turn. All start from the network and the order that
-  were read. The old order is never worked out, and no file is written.
-- In each block that's solved, the flows are the solver's answer for the base with just that case's
-  changes written in, and the base's references kept, whatever cases came before it. So a new line
-  is in service in its own case, and in no other.
-- Every island of a solved case has exactly one reference, and the base's all stay. Every other
-  junction is taken exactly once, in the saved sequence, and the prediction is exact for that order.
-- A case fails for joining two of the base's references exactly when its changes leave two in one
-  island. One with no `in` never does, and its references are those that the network file would
-  give with its changes written in.
-- A block has an island for each reference, in file order, and it's cut off exactly when that
-  reference isn't one of the base's.
-- A line in service is called overloaded exactly when the solver's flow for it, either way, exceeds
-  its own rating by more than 0.001 MW, or the tolerance if that's larger. New lines follow the
-  base's, in the case's order.
-- No case without an `in` takes more operations than the base, as src/operations.stet defines them.
-  That the solver counts them that way is only tested.
-- If the report is written in full, the exit code is 3 if a block failed, else 1 if anything is
-  overloaded or cut off, else 0.
+The proofs cover what the command does with your options and files once it has parsed them. Nothing is
+proved about the C module, so **it isn't proved that the flows are right**. Below, "solved" only means
+that the solver's answer passed the checks that are made on every run.
 
-**Checked on every run,** since nothing is proved about the C. If one fails, nothing is adopted. In a
-study, the last three are checked for each block, and one that fails shows no flows:
-- The old order has every junction exactly once, apart from the references.
-- For each order, the solver stores exactly as many extra terms as were predicted. The two use
-  different methods, and share no code.
-- For each order, the flows balance at every junction but the references, to within 0.001 MW, or the
-  tolerance if that's larger, and none is too large to hold that closely.
-- For each order, a bound on each line's error is within that limit too. src/flow_checks.stet explains
-  the bound. It needs positive reactances, and takes it on trust that the solver's flows come from
-  angles, so that they add up around each loop.
+**These are proved for both jobs:**
+- Every island has exactly one reference, and every order that's solved has just the other
+  junctions, each once.
+- The extra terms predicted for any order are exactly those that src/elimination.stet defines.
+- The files and the tolerance are the ones that the options name, and no flow is shown or judged
+  without passing the checks below.
+- Unless a write fails, the exit code after a verdict or a study is the one in the table.
 
-**Only tested:**
-- That the first two checks pass. The solver's counts of terms and operations match a plain model, on
-  random networks in random orders and on every way to connect five junctions.
-- That the flows are right. They're tested against Kirchhoff's two laws, on random networks that
-  include series capacitors, marked references and reactances from 0.00001 to 10.
-- That the check on balance loses nothing to rounding. It's tested against exact sums.
-- That the bound on errors holds, and isn't so loose that it refuses flows well within the limit. It's
-  tested against an exact model, on random networks with reactances down to 1e-13, and by
-  test/couplers.sh on large ones.
-- That the old order goes by the connections at the start, ties included.
-- That the C has no memory errors, leaks or undefined behavior. test/sanitize.sh runs it under the
-  sanitizers on 20,000 random networks, with bad orders, extreme numbers and failing allocations.
-- An island's count of junctions and its net power, and that a block fails for any other reason only
-  when it should.
-- Parsing the options and files, wording the reports and writing the saved file. That includes keeping
-  the order file's sequence, finding the line that `out` names, giving each change to the case above
-  it, refusing a repeated option, and reading back whatever `--save` wrote.
+**These are proved for a comparison,** though it isn't proved that one always reaches a verdict:
+- The old order is the C module's. Each junction in the new order has the fewest connections at its
+  turn. Each order's flows are the solver's for this network.
+- The new order is adopted exactly when it solves the network, adds no more terms and agrees within
+  the tolerance on every line. So the order to use never adds more terms than the old one.
+- The text that `--save` is given to write has just that order's names. It's only written after the
+  system has said that the file isn't the network, and nothing else writes a file. With `--save`, the
+  exit code is 0 or 1 only if the save succeeded.
+
+**These are proved for a study:**
+- The base and then each case are solved in the saved sequence, with just that case's changes and the
+  base's references, whatever came before. No file is written.
+- A case fails for joining two references exactly when it leaves two of the base's in one island.
+- A block has an island for each reference, in file order, which is cut off exactly when that reference
+  isn't the base's. A line is called overloaded exactly when the solver's flow for it, either way,
+  exceeds its rating by more than the error limit.
+- No case without an `in` takes more operations than the base, as src/operations.stet counts them.
+
+**These are checked on every run.** An order that fails one is never adopted, and a block shows no flows:
+- The old order is complete, and the solver stores exactly as many extra terms as were predicted.
+- The flows balance, aren't too large to hold, and have a bound on each line's error, all within the
+  error limit. src/flow_checks.stet explains the bound. It needs positive reactances, and trusts that
+  the solver's flows add up around each loop.
+
+**These are only tested:**
+- The solver's flows obey Kirchhoff's two laws, and its counts and the old order match a plain model.
+- The check on balance matches exact sums. The bound on errors holds against an exact model, and
+  doesn't refuse flows that are well within the limit.
+- The C has no memory errors, leaks or undefined behavior, under the sanitizers in test/sanitize.sh.
+- An island's count of junctions and its net power are right, and a block fails only when it should.
+- The options and files are parsed correctly, the reports are worded correctly, and a saved order is
+  written in full and reads back. That includes finding the line that `out` names.
+
+To run the proofs and tests, use `stet prove` and `stet test --scripts`. To read the code, start at
+src/main.stet. The tests of the whole command are in src/end_to_end/, and NOTES.md has the finer rules.

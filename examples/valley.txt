@@ -15,18 +15,18 @@ junction Harbor     -45
 junction Diesel       0  reference
 junction Village     -4
 
-#    from      to        reactance
-line Dam       Crossing  0.04
-line Dam       Crossing  0.04
-line Dam       Works     0.11
-line Crossing  Mill      0.09
-line Mill      Market    0.07
-line Market    Works     0.06
+#    from      to        reactance  rating
+line Dam       Crossing  0.04       180
+line Dam       Crossing  0.04       180
+line Dam       Works     0.11       180
+line Crossing  Mill      0.09       150
+line Mill      Market    0.07       150
+line Market    Works     0.06       150
 line Works     Crossing  0.13
 line Mill      Ridge     0.21
 line Ridge     Pass      0.17
 line Pass      Windfarm  0.12
-line Market    Shore     0.15
+line Market    Shore     0.15       120
 line Shore     Quay      0.08
 line Quay      Harbor    0.05
 line Diesel    Village   0.35

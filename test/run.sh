@@ -1,23 +1,25 @@
 #!/bin/sh
-# Runs the built program, $PROGRAM, on the README's example. It starts in an empty folder.
+# Runs the built program, $PROGRAM, on the README's examples. It starts in an empty folder.
 set -eu
 . "$(dirname "$0")/expect_exit.sh"
-valley=$(dirname "$0")/../examples/valley.txt
+project=$(cd "$(dirname "$0")/.." && pwd)
+valley=$project/examples/valley.txt
+
+# Each block in the README has commands, after "$ ", and what they print. Run them from a folder that
+# looks like the project's top, and expect the same text back.
+awk '/^```/ { is_inside = !is_inside; next } is_inside' "$project/README.md" > shown
+grep -q '^\$ out/grid-order' shown
+mkdir -p top/out
+ln -s "$PROGRAM" top/out/grid-order
+ln -s "$project/examples" top/examples
+sed -n 's/^\$ //p' shown | while read -r command; do
+  echo "\$ $command"
+  (cd top && sh -c "$command" 2>&1) || true  # The exit codes are checked below.
+done | diff shown -
 
 expect_exit 0 "$valley" --save order
-diff - out <<END
-13 junctions, 14 lines, 2 islands
-
-                       Old order  New order
-Extra terms predicted          3          1
-Extra terms counted            3          1
-Operations                    67         57
-
-Largest difference in a flow: 8.53e-14 MW, from Market to Works
-Tolerance: 0.001 MW
-The new order is adopted.
-END
 test "$(xargs < order)" = 'Village Windfarm Pass Ridge Harbor Quay Shore Crossing Mill Market Works'
+expect_exit 1 "$valley" --order order --cases "$project/examples/cases.txt"
 
 expect_exit 1 "$valley" --tolerance 0
 expect_exit 2 missing
